@@ -12,6 +12,31 @@ test "a comparison is set if the set bits decide it" {
   expect apply(:less, Word { bits: all_bits, unset: 7 }, Word { bits: 0 }) == Word { bits: 1 }
 }
 
+test "a shift brings in set bits, unless it copies an unset sign" {
+  top_byte = Word { bits: 0, unset: 0xff << 56 }
+  expect apply(:shift_left, top_byte, Word { bits: 8 }).unset == 0
+  expect apply(:shift_right, top_byte, Word { bits: 56 }).unset == 0xff
+  expect apply(:shift_signed, top_byte, Word { bits: 56 }).unset == all_bits
+}
+
+test "a known zero masks a product, and small operands keep the top bits set" {
+  byte = Word { bits: 0x5a, unset: 0xff }
+  expect apply(:multiply, byte, Word { bits: 0 }).unset == 0
+  expect apply(:multiply, Word { bits: 0 }, byte).unset == 0
+  expect apply(:multiply, byte, Word { bits: 12 }).unset == 0xffc
+  expect apply(:divide, byte, Word { bits: 10 }).unset == 0x1f
+  expect apply(:remainder, byte, Word { bits: 10 }).unset == 0xf
+}
+
+test "a power of two works as a shift or a mask" (a: Word, power: u8) {
+  places = Word { bits: u64(power % 64) }
+  factor = Word { bits: u64(1) << (power % 64) }
+  expect apply(:multiply, a, factor) == apply(:shift_left, a, places)
+  expect apply(:multiply, factor, a) == apply(:shift_left, a, places)
+  expect apply(:divide, a, factor) == apply(:shift_right, a, places)
+  expect apply(:remainder, a, factor) == apply(:bit_and, a, Word { bits: factor.bits - 1 })
+}
+
 // Every number that the word could have been.
 fn possibilities(word: Word) -> List<u64> {
   var numbers: List<u64> = [word.bits]
@@ -35,8 +60,15 @@ fn changeable_bits(operation: Operation, a: Word, b: Word) -> u64 {
   changed
 }
 
+// Products and quotients may call too many bits unset. The other rules are exact.
 fn check_rule(operation: Operation, a: Word, b: Word) {
-  expect apply(operation, a, b).unset == changeable_bits(operation, a, b)
+  unset = apply(operation, a, b).unset
+  changeable = changeable_bits(operation, a, b)
+  if operation is :multiply | :divide | :remainder {
+    expect (changeable & ~unset) == 0
+  } else {
+    expect unset == changeable
+  }
 }
 
 test "each rule matches trying all garbage, for every 3-bit word at either end" {
