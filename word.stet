@@ -7,7 +7,7 @@
 pub data Word { bits: u64, unset: u64 = 0 }
 
 pub const all_bits: u64 = 0xffff_ffff_ffff_ffff
-const sign_bit: u64 = 1 << 63
+pub const sign_bit: u64 = 1 << 63
 
 // A shift uses the low 6 bits of its amount. Division is unsigned, and dividing by 0 gives all ones
 // and leaves the dividend over. The comparisons give 1 or 0, and `below` is the unsigned `less`.

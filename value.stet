@@ -1,0 +1,155 @@
+// A word that also knows where each of its unset bits came from.
+import ./word { Operation, Word, compute }
+
+// One execution of an instruction that reserved memory. It holds all that a warning needs, so
+// there's no table of past frames and blocks to grow as a program runs.
+pub data Reservation {
+  instruction: u32,
+  return_to: u32,  // The instruction after the call that was running, or 0 outside any call.
+  address: u32,
+  size: u32,
+}
+
+pub type Origin = register(u8) | unreserved | frame(Reservation) | block(Reservation)
+
+pub data Share { bits: u64, origin: Origin }
+
+// The shares of a word don't overlap, and cover all of its unset bits.
+pub type Blame = one(Origin) | several(Frozen<List<Share>>)
+
+// The blame means nothing for bits that are set.
+pub data Value { word: Word, blame: Blame }
+
+pub fn Value.known(bits: u64) -> Value { Value { word: Word { bits }, blame: :one(:unreserved) } }
+
+// The value's unset bits, grouped by where they came from.
+pub fn Value.shares(self) -> List<Share> {
+  var blend = Blend { unclaimed: @word.unset }
+  blend.add(self, bits => bits)
+  take blend.shares
+}
+
+// Keeps the bits in the mask, and makes the others known zeros.
+pub fn Value.masked(take self, mask: u64) -> Value {
+  Value { word: Word { bits: @word.bits & mask, unset: @word.unset & mask }, blame: take @blame }
+}
+
+pub fn apply(operation: Operation, a: Value, b: Value) -> Value {
+  answer = word.apply(operation, a.word, b.word)
+  if answer.unset == 0 { return Value.known(answer.bits) }
+
+  // Nearly always there's just one suspect.
+  if a.blame is :one(origin) and (b.word.unset == 0 or b.blame is :one(other) and other == origin) {
+    return Value { word: answer, blame: :one(origin) }
+  }
+
+  if a.word.unset == 0 and b.blame is :one(origin) {
+    return Value { word: answer, blame: :one(origin) }
+  }
+
+  Value { word: answer, blame: trace_blame(operation, a, b, answer.unset) }
+}
+
+// Blames each unset bit of a result on an unset bit that reaches it. If several do, one is chosen.
+fn trace_blame(operation: Operation, a: Value, b: Value, unset: u64) -> Blame {
+  var blend = Blend { unclaimed: unset }
+  either = a.word.unset | b.word.unset
+  match operation {
+    :bit_and | :bit_or | :bit_xor => blend.add_both(a, b, bits => bits)
+    :add | :subtract => blend.add_both(a, b, bits => with_carries(bits, either))
+    :multiply => {
+      rows = in_rows(a.word.unset, b.word.highest()) | in_rows(b.word.unset, a.word.highest())
+      blend.add(a, bits => with_carries(in_rows(bits, b.word.highest()), rows))
+      blend.add(b, bits => with_carries(in_rows(bits, a.word.highest()), rows))
+    }
+    :divide if b.word.is_known_power_of_two() => blend.add(a, bits => bits / b.word.bits)
+    :remainder if b.word.is_known_power_of_two() => blend.add(a, bits => bits)
+    :divide | :remainder => {
+      blend.add(b, bits => everything_if_top(bits, b.word.unset))
+      blend.add(a, bits => everything_if_top(bits, a.word.unset))
+    }
+    :shift_left | :shift_right | :shift_signed => {
+      blend.add(a, bits => compute(operation, bits, b.word.bits))
+      blend.add(b, bits => moved_by(bits, operation, a.word, b.word))
+    }
+    :equal | :less | :below => blend.add_both(a, b, bits => everything_if_top(bits, either))
+  }
+
+  blend.blame()
+}
+
+// A carry out of one of `bits` answers for what's above it, up to the next of the `sources`.
+fn with_carries(bits: u64, sources: u64) -> u64 {
+  gaps = ~sources
+  bits | (((((bits <<% 1) & gaps) +% gaps) ^ gaps) & gaps)
+}
+
+// Where the bits land in the rows of a long multiplication by `digits`.
+fn in_rows(bits: u64, digits: u64) -> u64 {
+  var landed: u64 = 0
+  for place in 0..digits.bit_width() {
+    if ((digits >> place) & 1) == 1 { landed |= bits <<% place }
+  }
+
+  landed
+}
+
+// The bits of a shift's result that may change when one of these unset bits of its amount flips.
+fn moved_by(bits: u64, shift: Operation, a: Word, amount: Word) -> u64 {
+  var moved: u64 = 0
+  for flip in [u64(1), 2, 4, 8, 16, 32] {
+    if (bits & flip) == 0 { continue }
+    for places in 0..64 {
+      (from, to) = (u64(places), u64(places) ^ flip)
+      if ((from ^ amount.bits) & ~amount.unset & 63) != 0 { continue }
+      sign_both_times = compute(shift, word.sign_bit, from) & compute(shift, word.sign_bit, to)
+      moved |= compute(shift, a.bits, from) ^ compute(shift, a.bits, to)
+      moved |= compute(shift, a.unset, from) & ~sign_both_times
+    }
+  }
+
+  moved
+}
+
+// The most significant unset bit can always swing a comparison that's open. A lower one may not.
+fn everything_if_top(bits: u64, unset: u64) -> u64 {
+  if bits.bit_width() == unset.bit_width() { word.all_bits } else { 0 }
+}
+
+// Deals out a result's unset bits among origins. The first to reach a bit gets it.
+type Blend { unclaimed: u64, shares: List<Share> = [] }
+
+// `reach` takes some of the operand's unset bits, and returns the result's bits that they reach.
+fn Blend.add(edit self, operand: Value, reach: fn(u64) -> u64) {
+  if operand.word.unset == 0 { return }
+  match operand.blame {
+    :one(origin) => @give(origin, reach(operand.word.unset))
+    :several(shares) => for share in shares.value {
+      bits = share.bits & operand.word.unset
+      if bits != 0 { @give(share.origin, reach(bits)) }
+    }
+  }
+}
+
+fn Blend.add_both(edit self, a: Value, b: Value, reach: fn(u64) -> u64) {
+  @add(a, reach)
+  @add(b, reach)
+}
+
+fn Blend.give(edit self, origin: Origin, reached: u64) {
+  bits = reached & @unclaimed
+  if bits == 0 { return }
+  @unclaimed ^= bits
+  match @shares.find_where(share => share.origin == origin) {
+    some(at) => @shares[at].bits |= bits
+    none => @shares.push(Share { bits, origin })
+  }
+}
+
+fn Blend.blame(take self) -> Blame {
+  if @unclaimed != 0 {
+    panic("an unset bit of a result comes from an unset bit of an operand")
+  }
+
+  if @shares.size == 1 { :one(@shares[0].origin) } else { :several(Frozen.of(take @shares)) }
+}

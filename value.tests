@@ -1,0 +1,98 @@
+import random
+
+const ann: Origin = :register(1)
+const bob: Origin = :register(2)
+
+fn unset_from(origin: Origin, unset: u64, bits: u64 = 0) -> Value {
+  Value { word: Word { bits, unset }, blame: :one(origin) }
+}
+
+fn blamed(value: Value) -> List<(Origin, u64)> {
+  value.shares().map(share => (share.origin, share.bits))
+}
+
+test "two fields of one byte keep their own origins" {
+  packed = apply(:bit_or, unset_from(ann, 0x0f), unset_from(bob, 0xf0))
+  expect blamed(packed) == [(ann, 0x0f), (bob, 0xf0)]
+  expect blamed(apply(:bit_and, packed, Value.known(0x10))) == [(bob, 0x10)]
+  expect blamed(apply(:shift_right, packed, Value.known(4))) == [(bob, 0x0f)]
+  expect blamed(apply(:shift_left, packed, Value.known(60))) == [(ann, 0x0f << 60)]
+  expect blamed(apply(:multiply, packed, Value.known(256))) == [(ann, 0x0f00), (bob, 0xf000)]
+  expect blamed(apply(:divide, packed, Value.known(16))) == [(bob, 0x0f)]
+  expect blamed(apply(:remainder, packed, Value.known(16))) == [(ann, 0x0f)]
+}
+
+test "a carry is blamed on the nearest unset bit below it" {
+  sum = apply(:add, unset_from(ann, 0x01, bits: 0x2e), unset_from(bob, 0x10, bits: 0x01))
+  expect blamed(sum) == [(ann, 0x0f), (bob, 0x70)]
+}
+
+test "a quotient is blamed on an unset divisor before its dividend" {
+  quotient = apply(:divide, unset_from(ann, 1, bits: 100), unset_from(bob, 2, bits: 1))
+  expect blamed(quotient) == [(bob, 0x7f)]
+}
+
+test "only the part of a shift's amount that can move a bit is blamed for it" {
+  amount = apply(:bit_or, unset_from(ann, 1), unset_from(bob, 8))
+  expect blamed(apply(:shift_left, Value.known(0xf), amount)) == [(ann, 0x1111), (bob, 0x0e0e)]
+}
+
+// Has up to three unset bits, each from a different register.
+fn random_value(edit rng: random.Rng, first_register: u8) -> Value {
+  width = rng.choice([4, 8, 64]) else 64
+  var value = Value.known(rng.next() >> (64 - width))
+  for n in 0..rng.below(4) {
+    bit = u64(1) << rng.below(width)
+    value = apply(:bit_xor, value, unset_from(:register(first_register + u8(n)), bit))
+  }
+
+  value
+}
+
+// Every submask of the mask.
+fn flips(mask: u64) -> List<u64> {
+  var found: List<u64> = [mask], flip = mask
+  while flip != 0 {
+    flip = (flip - 1) & mask
+    found.push(flip)
+  }
+
+  found
+}
+
+// The result's bits that change, for some garbage, when only the origin's bits are flipped.
+fn swayed_by(origin: Origin, operation: Operation, a: Value, b: Value) -> u64 {
+  in_a = a.shares().first_where(share => share.origin == origin)?.bits else 0
+  in_b = b.shares().first_where(share => share.origin == origin)?.bits else 0
+  var swayed: u64 = 0
+  for a_flip in flips(a.word.unset) {
+    for b_flip in flips(b.word.unset) {
+      (x, y) = (a.word.bits ^ a_flip, b.word.bits ^ b_flip)
+      swayed |= compute(operation, x, y) ^ compute(operation, x ^ in_a, y ^ in_b)
+    }
+  }
+
+  swayed
+}
+
+test "every unset bit is blamed once, on an origin that can really change it" (seed: u64) {
+  var rng = random.new(seed)
+  a = random_value(edit rng, 0)
+  b = random_value(edit rng, 3)
+  for operation in Operation.all {
+    answer = apply(operation, a, b)
+    var covered: u64 = 0
+    for share in answer.shares() {
+      expect (covered & share.bits) == 0
+      covered |= share.bits
+      expect (a.shares() + b.shares()).any(source => source.origin == share.origin)
+
+      // These three may call a bit unset that nothing can change.
+      if operation is not :multiply | :divide | :remainder {
+        expect (share.bits & ~swayed_by(share.origin, operation, a, b)) == 0
+      }
+    }
+
+    expect covered == answer.word.unset
+  }
+}
