@@ -34,6 +34,10 @@ pub fn Value.masked(take self, mask: u64) -> Value {
   Value { word: Word { bits: @word.bits & mask, unset: @word.unset & mask }, blame: take @blame }
 }
 
+pub fn Value.shifted(self, shift: Operation, places: Int) -> Value {
+  if places == 0 { self } else { apply(shift, self, Value.known(u64(places))) }
+}
+
 pub fn apply(operation: Operation, a: Value, b: Value) -> Value {
   answer = word.apply(operation, a.word, b.word)
   if answer.unset == 0 { return Value.known(answer.bits) }

@@ -1,0 +1,157 @@
+// Little-endian memory, with a shadow bit and an origin for each of its bits.
+//
+// It's kept as aligned 64-bit words. Callers check that an access is inside it.
+import hint
+import ./blames { Blames }
+import ./shadow { Shadow, words_per_page }
+import ./value { Origin, Value }
+import ./word { Word, all_bits }
+
+pub const page_size = 8 * words_per_page
+
+// The size of a load or a store, in bytes.
+pub type Width = Int where 1 <= it <= 8
+
+// Pages that were never written share this one, which is full of garbage.
+const untouched: u32 = 0
+
+pub type Memory {
+  pub readonly size: Size,
+  pages: List<u32>,  // Each page's place in `contents`.
+  contents: List<[u64; words_per_page]>,
+  shadow: Shadow,
+  blames: Blames,
+}
+
+// Every word starts out unset, and holds `garbage`.
+pub fn Memory.new(page_count: Size, garbage: u64) -> Memory {
+  Memory {
+    size: page_count * page_size,
+    pages: List.filled(page_count, untouched),
+    contents: [[garbage; words_per_page]],
+    shadow: Shadow.new(page_count),
+    blames: Blames.new(page_count),
+  }
+}
+
+pub fn Memory.mixed_page_count(self) -> Int { @shadow.mixed_page_count() }
+
+// The bits above the width are known zeros.
+pub inline fn Memory.load_word(self, address: Size, width: Width) -> Word {
+  (index, shift) = locate(address)
+  low = @word_at(index)
+  var bits = low.bits >> shift, unset = low.unset >> shift
+  if shift + 8 * width > 64 {
+    high = @word_at(index + 1)
+    bits |= high.bits <<% (64 - shift)
+    unset |= high.unset <<% (64 - shift)
+  }
+
+  Word { bits: bits & mask_of(width), unset: unset & mask_of(width) }
+}
+
+// The same with its blame, which is slower to find.
+pub fn Memory.load(self, address: Size, width: Width) -> Value {
+  (index, shift) = locate(address)
+  low = @value_at(index).shifted(:shift_right, shift)
+  if shift + 8 * width <= 64 { return low.masked(mask_of(width)) }
+
+  high = @value_at(index + 1).shifted(:shift_left, 64 - shift)
+  value.apply(:bit_or, low, high.masked(mask_of(width)))
+}
+
+// Stores bits that are all set.
+pub inline fn Memory.store_known(edit self, address: Size, width: Width, bits: u64) {
+  (index, shift) = locate(address)
+  @put_known(index, mask_of(width) <<% shift, bits <<% shift)
+  if shift + 8 * width > 64 {
+    @put_known(index + 1, mask_of(width) >> (64 - shift), bits >> (64 - shift))
+  }
+}
+
+pub fn Memory.store(edit self, address: Size, width: Width, stored: Value) {
+  (index, shift) = locate(address)
+  @put(index, mask_of(width) <<% shift, stored.shifted(:shift_left, shift))
+  if shift + 8 * width > 64 {
+    @put(index + 1, mask_of(width) >> (64 - shift), stored.shifted(:shift_right, 64 - shift))
+  }
+}
+
+// Makes whole words unset. They keep what they held, as real memory does.
+pub fn Memory.mark_unset(edit self, address: Size, size: Size, origin: Origin) {
+  require address % 8 == 0, size % 8 == 0
+
+  for_each_page(address / 8, size / 8, (page, from, to) => {
+    @blames.fill(page, from, to, :one(origin), is_first: @shadow.is_wholly_set(page))
+    @shadow.fill(page, from, to, is_unset: true)
+  })
+}
+
+// Calls `visit` with each page that a run of words touches, and the slots that it covers there.
+fn for_each_page(first: Size, count: Size, visit: fn(Int, Int, Int)) {
+  var index = first
+  while index < first + count {
+    (page, from) = split(index)
+    to = min(words_per_page, from + first + count - index)
+    visit(page, from, to)
+    index += to - from
+  }
+}
+
+// The word that holds a byte, and the byte's lowest bit in it.
+inline fn locate(address: Size) -> (Size, Int) { (address >> 3, 8 * (address & 7)) }
+
+// The page that holds a word, and the word's slot in it.
+inline fn split(index: Size) -> (Int, Int) { (index / words_per_page, index % words_per_page) }
+
+inline fn mask_of(width: Width) -> u64 { all_bits >> (64 - 8 * width) }
+
+inline fn Memory.word_at(self, index: Size) -> Word {
+  (page, slot) = split(index)
+  Word { bits: @contents[@pages[page]][slot], unset: @shadow.get(page, slot) }
+}
+
+fn Memory.value_at(self, index: Size) -> Value {
+  (page, slot) = split(index)
+  Value { word: @word_at(index), blame: @blames.get(page, slot) }
+}
+
+// Each `put` writes the bits of a word that are in the mask, and leaves the others alone.
+
+inline fn Memory.put_bits(edit self, page: Int, slot: Int, mask: u64, bits: u64) {
+  if @pages[page] == untouched { @touch(page) }
+  edit held = @contents[@pages[page]][slot]
+  held = (held & ~mask) | (bits & mask)
+}
+
+inline fn Memory.put_known(edit self, index: Size, mask: u64, bits: u64) {
+  (page, slot) = split(index)
+  @put_bits(page, slot, mask, bits)
+  unset = @shadow.get(page, slot)
+  if (unset & mask) != 0 {
+    @shadow.put(page, slot, unset & ~mask)
+    if @shadow.is_wholly_set(page) { @blames.forget(page) }
+  }
+}
+
+fn Memory.put(edit self, index: Size, mask: u64, take stored: Value) {
+  if (stored.word.unset & mask) == 0 { return @put_known(index, mask, stored.word.bits) }
+
+  (page, slot) = split(index)
+  merged = if mask == all_bits {
+    stored
+  } else {
+    value.apply(:bit_or, @value_at(index).masked(~mask), stored.masked(mask))
+  }
+
+  @put_bits(page, slot, all_bits, merged.word.bits)
+  @blames.fill(page, slot, slot + 1, merged.blame, is_first: @shadow.is_wholly_set(page))
+  @shadow.put(page, slot, merged.word.unset)
+}
+
+// Gives a page contents of its own.
+fn Memory.touch(edit self, page: Int) {
+  hint.no_inline()
+  @pages[page] = u32(@contents.size)
+  @contents.push(@contents[untouched])
+}
