@@ -87,6 +87,84 @@ pub fn Memory.mark_unset(edit self, address: Size, size: Size, origin: Origin) {
   })
 }
 
+// Stores the low byte of `byte` at every address in a range.
+pub fn Memory.fill(edit self, address: Size, size: Size, byte: Value) {
+  pattern = value.apply(:multiply, byte.masked(0xff), Value.known(0x0101_0101_0101_0101))
+  head = min(size, -address & 7)
+  tail = (size - head) % 8
+  if head > 0 { @store(address, head, pattern) }
+  if tail > 0 { @store(address + size - tail, tail, pattern) }
+
+  for_each_page((address + head) / 8, (size - head) / 8, (page, from, to) => {
+    if pattern.word.unset == 0 {
+      if @pages[page] == untouched { @touch(page) }
+      @contents[@pages[page]][from..to].fill(pattern.word.bits)
+      @mark_set(page, from, to)
+    } else {
+      for slot in from..to { @put(page * words_per_page + slot, all_bits, pattern) }
+    }
+  })
+}
+
+// Copies bytes with their shadows and origins. The two ranges may overlap.
+pub fn Memory.copy_bytes(edit self, to: Size, from: Size, size: Size) {
+  is_backward = from < to < from + size
+  var left = size
+  while left > 0 {
+    decreases left
+
+    // A piece is either part of one word of the destination, or whole words of one of its pages.
+    room = if is_backward {
+      (to + left - 1) % page_size + 1
+    } else {
+      page_size - (to + size - left) % page_size
+    }
+
+    piece = min(
+      left,
+      if room % 8 != 0 { room % 8 } else if left < 8 { left } else { min(room, left & ~7) },
+    )
+    offset = if is_backward { left - piece } else { size - left }
+    if piece < 8 {
+      @copy_one(to + offset, from + offset, piece)
+    } else {
+      @copy_words(to + offset, from + offset, piece / 8, is_backward)
+    }
+
+    left -= piece
+  }
+}
+
+fn Memory.copy_words(edit self, to: Size, from: Size, count: Size, is_backward: Bool) {
+  (page, first) = split(to / 8)
+  is_set = @shadow.is_wholly_set(from / page_size)
+    and @shadow.is_wholly_set((from + 8 * count - 1) / page_size)
+  for step in 0..count {
+    n = if is_backward { count - 1 - step } else { step }
+    if is_set {
+      @put_bits(page, first + n, all_bits, @load_word(from + 8 * n, 8).bits)
+    } else {
+      @copy_one(to + 8 * n, from + 8 * n, 8)
+    }
+  }
+
+  if is_set { @mark_set(page, first, first + count) }
+}
+
+inline fn Memory.copy_one(edit self, to: Size, from: Size, width: Width) {
+  copied = @load_word(from, width)
+  if copied.unset == 0 {
+    @store_known(to, width, copied.bits)
+  } else {
+    @store(to, width, @load(from, width))
+  }
+}
+
+fn Memory.mark_set(edit self, page: Int, from: Int, to: Int) {
+  @shadow.fill(page, from, to, is_unset: false)
+  if @shadow.is_wholly_set(page) { @blames.forget(page) }
+}
+
 // Calls `visit` with each page that a run of words touches, and the slots that it covers there.
 fn for_each_page(first: Size, count: Size, visit: fn(Int, Int, Int)) {
   var index = first

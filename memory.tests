@@ -65,7 +65,7 @@ fn random_value(edit rng: random.Rng) -> Value {
 fn take_random_step(edit rng: random.Rng, edit memory: Memory, edit plain: List<Byte>) {
   (a, b) = (near_edge(edit rng), near_edge(edit rng))
   (from, to) = (min(a, b), max(a, b))
-  match rng.below(6) {
+  match rng.below(9) {
     0 => {
       origin = Origin.register(u8(rng.below(3)))
       memory.mark_unset(from & ~7, (to & ~7) - (from & ~7), origin)
@@ -74,6 +74,16 @@ fn take_random_step(edit rng: random.Rng, edit memory: Memory, edit plain: List<
     1 => for at in from..to {
       memory.store_known(at, 1, u64(at))
       plain[at] = Byte { bits: u8.wrap(at), origins: [none; 8] }
+    }
+    2 => {
+      byte = random_value(edit rng)
+      memory.fill(from, to - from, byte)
+      plain[from..to].fill(bytes_of(byte, 1)[0])
+    }
+    3 | 4 => {
+      target = min(near_edge(edit rng), memory_size - (to - from))
+      memory.copy_bytes(target, from, to - from)
+      plain.copy_items(from, target, to - from)
     }
     else => {
       width = 1 + rng.below(8)
@@ -90,7 +100,8 @@ fn is_mixed(page: [Byte]) -> Bool {
 }
 
 test "it agrees with a plain list of bytes, down to each bit's origin" {
-  var rng = random.new(each(0..40)), memory = Memory.new(page_count, garbage: 0x5555_5555_5555_5555)
+  var rng = random.new(each(0..100))
+  var memory = Memory.new(page_count, garbage: 0x5555_5555_5555_5555)
   var plain = List.filled(memory_size, Byte { bits: 0x55, origins: [:unreserved; 8] })
   for _ in 0..40 {
     take_random_step(edit rng, edit memory, edit plain)
