@@ -1,0 +1,191 @@
+// Assembles text into a program, and remembers where each instruction was written.
+import ./instruction { Code, Instruction, Operand, first_constant, register_count, stack_pointer }
+
+// Where an instruction was written. `routine` is the last label before it that has no dot.
+pub data Place { line: Int, text: Text, routine: Text? }
+
+// The instructions end with a `halt` that has no place, so a program can't run off its end.
+pub type Program {
+  internal readonly instructions: List<Instruction>,
+  internal readonly places: List<Place>,
+  internal readonly constants: List<u64>,
+}
+
+pub type Mistake =
+  | unknown_instruction
+  | operand_count(Int)  // How many the instruction takes.
+  | not_a_register
+  | not_a_value
+  | not_an_address
+  | unknown_label
+  | bad_label
+  | duplicate_label
+
+// `text` is the part of the line that's wrong.
+pub data SyntaxError { line: Int, text: Text, mistake: Mistake }
+
+SyntaxError is Shown {
+  fn text(self) -> Text {
+    problem = match @mistake {
+      :unknown_instruction => "isn't an instruction"
+      :operand_count(count) => "takes {count.with_noun("operand", "operands")}"
+      :not_a_register => "isn't one of the registers r0 to r15"
+      :not_a_value => "isn't a register, a label or a 64-bit number"
+      :not_an_address => "isn't an address, such as [r1], [r1+r2] or [sp+8]"
+      :unknown_label => "isn't a label in this program"
+      :bad_label => "can't be the name of a label"
+      :duplicate_label => "is already a label"
+    }
+
+    "line {@line}: `{@text}` {problem}"
+  }
+}
+
+// Reads assembly language, as README.md describes it. Fails at the first mistake that it finds.
+pub fn assemble(source: Str) -> Program fails SyntaxError {
+  var assembler = Assembler {}
+  places = assembler.find_labels(source)
+  var instructions = List<Instruction>()
+  for place in places { instructions.push(assembler.translate(place)) }
+  instructions.push(Instruction { code: :halt, a: 0, b: 0, c: 0 })
+  Program { instructions, places, constants: assembler.slots.keys() }
+}
+
+type Assembler { labels: Map<Text, Int> = Map(), slots: Map<u64, u32> = Map() }
+
+// The first pass. Returns the lines that have an instruction, without labels or comments.
+fn Assembler.find_labels(edit self, source: Str) -> List<Place> {
+  var places = List<Place>(), routine: Text? = none
+  for index, written in source.lines() {
+    line = index + 1
+    var text = written.cut(';').0.trim()
+    if text.cut(':') is (label, some(rest)) {
+      if not is_label(label) { fail SyntaxError { line, text: label, mistake: :bad_label } }
+      if not label.starts_with(".") { routine = label }
+      name = full_name(label, routine)
+      if @labels.has(name) {
+        fail SyntaxError { line, text: label, mistake: :duplicate_label }
+      }
+
+      @labels[name] = places.size
+      text = rest.trim()
+    }
+
+    if not text.is_empty() {
+      places.push(Place { line, text: text.words().list().join(" "), routine })
+    }
+  }
+
+  places
+}
+
+fn is_label(text: Str) -> Bool {
+  name = text.trim_prefix(".")
+  first = name.get(0) else return false
+  not first.is_digit()
+    and name.bytes.all(c => c.is_letter() or c.is_digit() or c == '_')
+    and register_slot(text) is none
+}
+
+// A label that starts with a dot belongs to its routine.
+fn full_name(label: Str, routine: Text?) -> Text {
+  if label.starts_with(".") and routine is some(name) { name + label } else { label }
+}
+
+fn register_slot(text: Str) -> u32? {
+  if text == "sp" { return stack_pointer }
+  number = try (try text.strip_prefix("r")).parse_digits(10)
+  if number < register_count { u32(number) } else { none }
+}
+
+// A negative number is its two's complement.
+fn parse_number(text: Str) -> u64? {
+  digits = text.trim_prefix("-")
+  size = try if digits.strip_prefix("0x") is some(hex) { parse_hex(hex) } else { digits.to_u64() }
+  if digits.size == text.size { size } else if size <= 1 << 63 { 0 -% size } else { none }
+}
+
+fn parse_hex(digits: Str) -> u64? {
+  if digits.is_empty() { return none }
+  var number: u64 = 0
+  for digit in digits.bytes {
+    number = (try number.checked_mul(16)) | u64(try digit.to_digit(16))
+  }
+
+  number
+}
+
+fn Place.error(self, text: Str, mistake: Mistake) -> SyntaxError {
+  SyntaxError { line: @line, text, mistake }
+}
+
+fn Assembler.translate(edit self, place: Place) -> Instruction {
+  (mnemonic, rest) = place.text.cut(' ')
+  code = Code.all.first_where(each => each.mnemonic == mnemonic)
+    else fail place.error(mnemonic, :unknown_instruction)
+  var written = List<Str>()
+  if rest is some(operands) { written = operands.split(',').list() }
+  if written.size != code.operands.size {
+    fail place.error(mnemonic, :operand_count(code.operands.size))
+  }
+
+  var fields = List<u32>()
+  for at, operand in code.operands { fields.append(@operand(operand, written[at].trim(), place)) }
+  fields.grow_to(3, 0)
+  @without_twins(Instruction { code, a: fields[0], b: fields[1], c: fields[2] })
+}
+
+fn Assembler.operand(edit self, operand: Operand, text: Str, place: Place) -> List<u32> {
+  match operand {
+    :register => {
+      if register_slot(text) is some(slot) and slot != stack_pointer { return [slot] }
+      fail place.error(text, :not_a_register)
+    }
+    :value => [@value(text, place)]
+    :label => [@label(text, place)]
+    :address => {
+      inside =
+        text.strip_prefix("[")?.strip_suffix("]") else fail place.error(text, :not_an_address)
+      (base, offset) = match (inside.cut('+'), inside.cut('-')) {
+        ((left, some(right)), _) => (left, "{right.trim()}")
+        (_, (left, some(right))) => (left, "-{right.trim()}")
+        else => (inside, "0")
+      }
+
+      if base.is_blank() or offset.is_empty() { fail place.error(text, :not_an_address) }
+      [@value(base.trim(), place), @value(offset, place)]
+    }
+  }
+}
+
+fn Assembler.value(edit self, text: Str, place: Place) -> u32 {
+  if register_slot(text) is some(slot) { return slot }
+  if is_label(text) { return @constant(@label(text, place)) }
+  @constant(parse_number(text) else fail place.error(text, :not_a_value))
+}
+
+fn Assembler.label(self, text: Str, place: Place) -> u32 {
+  u32(@labels.get(full_name(text, place.routine)) else fail place.error(text, :unknown_label))
+}
+
+fn Assembler.constant(edit self, number: u64) -> u32 {
+  next = u32(first_constant + @slots.size)
+  @slots.get_or_insert(number, next)
+}
+
+// The shadow rules take two operands to be unrelated, which is too gloomy when they're the same
+// register: `xor r1, r1, r1` is zero whatever r1 held. So those are rewritten to say what they
+// mean.
+fn Assembler.without_twins(edit self, given: Instruction) -> Instruction {
+  match given.code {
+    :bit_xor | :subtract | :equal | :less | :below if given.b == given.c => Instruction {
+      ..given,
+      b: @constant(0),
+      c: @constant(0),
+    }
+    :add if given.b == given.c => Instruction { ..given, code: :shift_left, c: @constant(1) }
+    :if_equal | :if_not_equal | :if_less | :if_not_less | :if_below | :if_not_below
+      if given.a == given.b => Instruction { ..given, a: @constant(0), b: @constant(0) }
+    else => given
+  }
+}
