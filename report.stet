@@ -1,0 +1,106 @@
+// What the machine tells its user: warnings about unset bits, and faults that stop a program.
+import ./program { Place, Program }
+import ./value { Origin, Reservation }
+
+// An instruction, with the call that it ran under.
+pub data Site { place: Place, called_from: Place? }
+
+// The memory that one execution of `enter` or `alloc` reserved.
+pub data Region { site: Site, address: Int, size: Int }
+
+// Where an unset bit came from. Memory that was never in a frame or a block is `unreserved`.
+pub type Source = register(Int) | unreserved | frame(Region) | block(Region)
+
+// What the bit was about to affect. A size counts as an address, since it says where a range ends.
+pub type Use = branch | address | output
+
+// There's at least one source, and none is listed twice.
+pub data Warning { use: Use, site: Site, sources: List<Source> }
+
+pub type Problem =
+  | outside_memory(u64)  // The address where the access began.
+  | bad_jump(u64)
+  | return_without_call
+  | stack_overflow
+  | out_of_memory(u64)  // The size that was asked for.
+  | bad_free(u64)
+
+pub data Fault { problem: Problem, site: Site }
+
+Site is Shown {
+  fn text(self) -> Text {
+    var text = "line {@place.line} (`{@place.text}`)"
+    if @place.routine is some(routine) { text.add(" in {routine}") }
+    if @called_from is some(call) { text.add(", called from line {call.line}") }
+    text
+  }
+}
+
+Source is Shown {
+  fn text(self) -> Text {
+    match self {
+      :register(number) => "r{number}, as it was when the machine started"
+      :unreserved => "memory that was never in a stack frame or a block"
+      :frame(region) => region.describe("stack frame")
+      :block(region) => region.describe("block")
+    }
+  }
+}
+
+fn Region.describe(self, noun: Str) -> Text {
+  "the {@size}-byte {noun} at 0x{@address.hex(1)}, made at {@site}"
+}
+
+Warning is Shown {
+  fn text(self) -> Text {
+    subject = match @use {
+      :branch => "a branch"
+      :address => "an address"
+      :output => "output"
+    }
+
+    var text = "{subject} depends on unset bits at {@site}"
+    for source in @sources { text.add("\n  from {source}") }
+    text
+  }
+}
+
+Fault is Shown {
+  fn text(self) -> Text {
+    problem = match @problem {
+      :outside_memory(address) => "the access at 0x{address.hex(1)} goes outside memory"
+      :bad_jump(target) => "there's no instruction number {target}"
+      :return_without_call => "there's no call to return from"
+      :stack_overflow => "the stack is full"
+      :out_of_memory(size) => "the heap has no room for {size} bytes"
+      :bad_free(address) => "no block starts at 0x{address.hex(1)}"
+    }
+
+    "{problem}, at {@site}"
+  }
+}
+
+// `return_to` is the instruction after the call that's running, or 0 outside any call.
+pub fn site_of(program: Program, instruction: Int, return_to: Int) -> Site {
+  Site {
+    place: program.places[instruction],
+    called_from: if return_to == 0 { none } else { program.places[return_to - 1] },
+  }
+}
+
+pub fn source_of(program: Program, origin: Origin) -> Source {
+  match origin {
+    :register(number) => :register(number)
+    :unreserved => :unreserved
+    :frame(made) => :frame(region_of(program, made))
+    :block(made) => :block(region_of(program, made))
+  }
+}
+
+fn region_of(program: Program, made: Reservation) -> Region {
+  Region {
+    site: site_of(program, made.instruction, made.return_to),
+    address: made.address,
+    size: made.size,
+  }
+}
