@@ -1,0 +1,82 @@
+// Examples of each rule, as a user would meet it. Instructions are separated by " / " here.
+
+fn start(source: Str, options: Options = Options {}) -> Machine {
+  Machine.new(assemble(source.replace(" / ", "\n")), options)
+}
+
+fn summary(warning: Warning) -> Text {
+  sources = warning.sources.map(source => match source {
+    :register(number) => "r{number}"
+    :unreserved => "unreserved"
+    :frame(region) => "frame {region.site.place.line}"
+    :block(region) => "block {region.site.place.line}"
+  })
+
+  "{warning.use.name} {warning.site.place.line}: {sources.join(", ")}"
+}
+
+fn warnings(source: Str) -> List<Text> {
+  var tracked = start(source), found = List<Text>()
+  expect tracked.run(warning => found.push(summary(warning))) == :halted
+  found
+}
+
+expect warnings("beq r1, 0, end / end: halt") == ["branch 1: r1"]
+expect warnings("and r1, r1, 1 / add r1, r1, 3 / jump r1 / halt") == ["branch 3: r1"]
+expect warnings("load1 r1, [r2] / store1 [8+r3], 0") == ["address 1: r2", "address 2: r3"]
+expect warnings("copy r1, r2, r3 / fill 8, 0, r4") == ["address 1: r1, r2, r3", "address 2: r4"]
+
+expect warnings("enter r1 / alloc r3, r2 / add r3, r3, r4 / free r3")
+  == ["address 1: r1", "address 2: r2", "address 4: r4"]
+
+expect warnings("out r1 / print r2 / write 8, 1")
+  == ["output 1: r1", "output 2: r2", "output 3: unreserved"]
+
+expect warnings("write r1, 1") == ["address 1: r1", "output 1: unreserved"]
+
+test "each use is reported, every time" {
+  expect warnings("mov r2, 3 / again: out r1 / sub r2, r2, 1 / bne r2, 0, again")
+    == ["output 2: r1"; 3]
+}
+
+test "copying and computing are quiet, and the origin survives them" {
+  copies =
+    "alloc r1, 16 / enter 16 / copy sp, r1, 16 / load4 r2, [sp+6] / mov r3, r2 / mul r3, r3, 3"
+      + " / store2 [7], r3 / load1 r4, [8] / fill 100, r4, 20 / div r5, 1, r5 / lt r6, r4, 9"
+
+  expect warnings(copies) == []
+  expect warnings(copies + " / write 119, 1") == ["output 12: block 1"]
+}
+
+test "a bit that's masked off by a known zero counts as set" {
+  flags = "alloc r1, 1 / load1 r2, [r1] / or r2, r2, 1 / store1 [r1], r2 / load1 r3, [r1]"
+  expect warnings(flags + " / and r3, r3, 1 / print r3") == []
+  expect warnings(flags + " / and r3, r3, 3 / print r3") == ["output 7: block 1"]
+  expect warnings(flags + " / beq r3, 0, end / end:") == []
+  expect warnings(flags + " / beq r3, 1, end / end:") == ["branch 6: block 1"]
+}
+
+test "bits that can't matter are quiet" {
+  expect warnings("shl r1, r1, 8 / out r1") == []
+  expect warnings("xor r1, r1, r1 / sub r2, r2, r2 / print r1 / print r2 / beq r3, r3, end / end:")
+    == []
+  expect warnings("copy r1, r2, 0 / write r1, 0") == []
+}
+
+test "reused memory is unset again, and is blamed on its new owner" {
+  expect warnings("alloc r1, 8 / store8 [r1], 7 / free r1 / alloc r1, 8 / write r1, 1")
+    == ["output 5: block 4"]
+  expect warnings(
+    "call f / call g / halt / f: enter 8 / store8 [sp], 7 / ret / g: enter 8 / write sp, 1 / ret"
+  ) == ["output 8: frame 7"]
+}
+
+test "two sources in one byte are told apart" {
+  packed =
+    "alloc r1, 1 / enter 1 / load1 r2, [r1] / load1 r3, [sp] / and r2, r2, 0x0f / and r3, r3, 0xf0"
+      + " / or r2, r2, r3 / store1 [0], r2 / load1 r4, [0]"
+
+  expect warnings(packed + " / and r4, r4, 0x08 / out r4") == ["output 11: block 1"]
+  expect warnings(packed + " / and r4, r4, 0x10 / out r4") == ["output 11: frame 2"]
+  expect warnings(packed + " / out r4") == ["output 10: block 1, frame 2"]
+}

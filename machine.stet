@@ -1,0 +1,306 @@
+// The machine: runs a program, and warns when an unset bit reaches a branch, an address or output.
+import ./allocator { Allocator }
+import ./instruction { Instruction, register_count, stack_pointer }
+import ./memory { Memory, Width, page_size }
+import ./program { Program }
+import ./report { Fault, Problem, Site, Use, Warning }
+import ./value { Blame, Origin, Reservation, Value }
+import ./word { Operation, Word }
+
+// Memory is one page for globals, then the stack, then the heap. An origin keeps an address in 32
+// bits, so these limits hold the total to 4 GiB.
+pub type StackSize = Int where 0 <= it <= (1 << 30) - page_size
+pub type HeapSize = Int where 0 <= it <= 3 << 30
+
+pub data Options {
+  input: List<u8> = [],
+  stack_size: StackSize = 1 << 20,  // In bytes, and rounded up to whole pages, as the heap's is.
+  heap_size: HeapSize = 64 << 20,
+  garbage: u64 = 0,  // What each register and each word of memory really holds at the start.
+}
+
+pub type Status = halted | paused
+
+pub type Register = Int where 0 <= it < register_count
+
+// A call takes this much stack, so that endless recursion overflows it. Its return address is kept
+// outside memory, where a stray store can't reach it.
+const call_size = 8
+
+type Call { return_to: u32, stack_pointer: u64 }
+
+pub type Machine {
+  program: Program,
+  next: Int = 0,  // The instruction to run. While one is running, it's the one after.
+  slots: List<Word>,
+  blames: [Blame; register_count],
+  memory: Memory,
+  heap: Allocator,
+  calls: List<Call> = [],
+  input: Deque<u8>,
+  pub readonly output: List<u8> = [],
+  pub readonly steps: Int = 0,         // How many instructions have run.
+  warnings: Deque<Warning> = Deque(),  // Those that the caller hasn't been given yet.
+  is_halted: Bool = false,
+  fault: Fault? = none,
+}
+
+// Every register and every byte of memory starts out unset.
+pub fn Machine.new(take program: Program, options: Options = Options {}) -> Machine {
+  stack_top = page_size + options.stack_size.round_up(page_size)
+  size = stack_top + options.heap_size.round_up(page_size)
+  var slots = List.filled(register_count, Word { bits: options.garbage, unset: word.all_bits })
+  slots.push(Word { bits: u64(stack_top) })
+  for bits in program.constants { slots.push(Word { bits }) }
+
+  var blames = [Blame.one(:unreserved); register_count]
+  for number, edit blame in blames { blame = :one(:register(u8(number))) }
+
+  Machine {
+    program,
+    slots,
+    blames,
+    memory: Memory.new(size / page_size, options.garbage),
+    heap: Allocator.new(stack_top, size),
+    input: Deque.of(options.input),
+  }
+}
+
+// Runs until the program halts, or for `max_steps` more instructions, and calls `warn` each time
+// that an unset bit is used. The program then goes on with whatever the bit really holds.
+//
+// If `warn` fails, so does this, and another call carries on from there. After a Fault, every call
+// fails with it again.
+pub fn Machine.run<E>(edit self, warn: fn(Warning) fails E, max_steps: Size = 1 << 56) -> Status
+    fails E | Fault {
+  limit = @steps + max_steps
+  loop {
+    while @warnings.pop_front() is some(warning) { warn(warning) }
+    if @fault is some(fault) { fail fault }
+    if @is_halted { return :halted }
+    if @steps == limit { return :paused }
+    @step()
+  }
+}
+
+// Returns the output so far, and forgets it.
+pub fn Machine.take_output(edit self) -> List<u8> { replace(edit @output, []) }
+
+pub fn Machine.register(self, number: Register) -> Word { @slots[number] }
+
+// Returns a byte of memory with its shadow, or none if the address is outside memory.
+pub fn Machine.byte_at(self, address: Int) -> Word? {
+  if 0 <= address < @memory.size { @memory.load_word(address, 1) } else { none }
+}
+
+// How many pages are partly set, and so have a shadow page of their own.
+pub fn Machine.mixed_page_count(self) -> Int { @memory.mixed_page_count() }
+
+fn Machine.step(edit self) {
+  current = @program.instructions[@next]
+  @next += 1
+  @steps += 1
+  @execute(current) catch problem { @fault = Fault { problem, site: @site() } }
+}
+
+// An instruction that fails has given its warnings, and changed nothing else.
+fn Machine.execute(edit self, current: Instruction) fails Problem {
+  Instruction { code, a, b, c } = current
+  match code {
+    :move => @put(a, @get(b))
+    :bit_and => @calculate(:bit_and, current)
+    :bit_or => @calculate(:bit_or, current)
+    :bit_xor => @calculate(:bit_xor, current)
+    :add => @calculate(:add, current)
+    :subtract => @calculate(:subtract, current)
+    :multiply => @calculate(:multiply, current)
+    :divide => @calculate(:divide, current)
+    :remainder => @calculate(:remainder, current)
+    :shift_left => @calculate(:shift_left, current)
+    :shift_right => @calculate(:shift_right, current)
+    :shift_signed => @calculate(:shift_signed, current)
+    :equal => @calculate(:equal, current)
+    :less => @calculate(:less, current)
+    :below => @calculate(:below, current)
+    :if_equal => if @compare(:equal, a, b) { @next = c }
+    :if_not_equal => if not @compare(:equal, a, b) { @next = c }
+    :if_less => if @compare(:less, a, b) { @next = c }
+    :if_not_less => if not @compare(:less, a, b) { @next = c }
+    :if_below => if @compare(:below, a, b) { @next = c }
+    :if_not_below => if not @compare(:below, a, b) { @next = c }
+    :jump => @next = @target(a)
+    :call => @call(@target(a))
+    :return_back => @return_back()
+    :halt => @is_halted = true
+    :load1 => @load(current, 1)
+    :load2 => @load(current, 2)
+    :load4 => @load(current, 4)
+    :load8 => @load(current, 8)
+    :store1 => @store(current, 1)
+    :store2 => @store(current, 2)
+    :store4 => @store(current, 4)
+    :store8 => @store(current, 8)
+    :copy_bytes => {
+      size = @range_size([a, b], c)
+      if size > 0 {
+        @memory.copy_bytes(@range_start(a, size), @range_start(b, size), Int(size))
+      }
+    }
+    :fill => {
+      size = @range_size([a], c)
+      if size > 0 { @memory.fill(@range_start(a, size), Int(size), @get(b)) }
+    }
+    :enter => @enter(@use(:address, @get(a)))
+    :allocate => {
+      address = @allocate(@use(:address, @get(b)))
+      @put(a, Value.known(u64(address)))
+    }
+    :free => @free(@use(:address, @get(a)))
+    :input =>
+      @put(a, Value.known(if @input.pop_front() is some(byte) { byte } else { word.all_bits }))
+    :output => @output.push(u8(@use(:output, @get(a).masked(0xff))))
+    :print => @output.extend("{Int.wrap(@use(:output, @get(a)))}\n")
+    :write => {
+      size = @range_size([a], b)
+      if size > 0 { @write(@range_start(a, size), Int(size)) }
+    }
+  }
+}
+
+fn Machine.get(self, slot: u32) -> Value {
+  held = @slots[slot]
+  if held.unset == 0 { Value.known(held.bits) } else { Value { word: held, blame: @blames[slot] } }
+}
+
+fn Machine.put(edit self, register: u32, take result: Value) {
+  @slots[register] = result.word
+  if result.word.unset != 0 { @blames[register] = take result.blame }
+}
+
+fn Machine.calculate(edit self, operation: Operation, current: Instruction) {
+  @put(current.a, value.apply(operation, @get(current.b), @get(current.c)))
+}
+
+// Gives up a value's shadow to make a decision with it, and warns if any of it is unset.
+fn Machine.use(edit self, use: Use, used: Value) -> u64 {
+  if used.word.unset != 0 { @warn(use, used.shares().map(share => share.origin)) }
+  used.word.bits
+}
+
+fn Machine.warn(edit self, use: Use, origins: [Origin]) {
+  sources = origins.map(origin => report.source_of(@program, origin))
+  @warnings.push_back(Warning { use, site: @site(), sources })
+}
+
+fn Machine.site(self) -> Site { report.site_of(@program, @next - 1, @return_to()) }
+
+inline fn Machine.return_to(self) -> u32 { @calls.last()?.return_to else 0 }
+
+fn Machine.compare(edit self, operation: Operation, a: u32, b: u32) -> Bool {
+  @use(:branch, value.apply(operation, @get(a), @get(b))) == 1
+}
+
+fn Machine.target(edit self, slot: u32) -> Int fails Problem {
+  target = @use(:branch, @get(slot))
+  if target >= u64(@program.instructions.size) { fail :bad_jump(target) }
+  Int(target)
+}
+
+// How much of the stack is free. It ends where the page of globals does.
+inline fn Machine.stack_room(self) -> u64 { @slots[stack_pointer].bits - page_size }
+
+inline fn Machine.call(edit self, target: Int) fails Problem {
+  if @stack_room() < call_size { fail :stack_overflow }
+  @calls.push(Call { return_to: u32(@next), stack_pointer: @slots[stack_pointer].bits })
+  @slots[stack_pointer].bits -= call_size
+  @next = target
+}
+
+inline fn Machine.return_back(edit self) fails Problem {
+  call = @calls.pop() else fail :return_without_call
+  @slots[stack_pointer].bits = call.stack_pointer
+  @next = call.return_to
+}
+
+fn Machine.enter(edit self, size: u64) fails Problem {
+  if size > @stack_room() { fail :stack_overflow }
+  padded = size.round_up(8)
+  @slots[stack_pointer].bits -= padded
+  address = Int(@slots[stack_pointer].bits)
+  @memory.mark_unset(address, Int(padded), :frame(@reservation(address, size)))
+}
+
+fn Machine.allocate(edit self, size: u64) -> Size fails Problem {
+  if size > u64(@memory.size) { fail :out_of_memory(size) }
+  address = @heap.allocate(Int(size)) else fail :out_of_memory(size)
+  @memory.mark_unset(address, allocator.padded(Int(size)), :block(@reservation(address, size)))
+  address
+}
+
+fn Machine.free(edit self, address: u64) fails Problem {
+  if address >= u64(@memory.size) or not @heap.free(Int(address)) { fail :bad_free(address) }
+}
+
+fn Machine.reservation(self, address: Size, size: u64) -> Reservation {
+  Reservation {
+    instruction: u32(@next - 1),
+    return_to: @return_to(),
+    address: u32(address),
+    size: u32(size),
+  }
+}
+
+fn Machine.load(edit self, current: Instruction, width: Width) fails Problem {
+  address = @address(current.b, current.c, width)
+  @put(current.a, @memory.load(address, width))
+}
+
+fn Machine.store(edit self, current: Instruction, width: Width) fails Problem {
+  address = @address(current.a, current.b, width)
+  @memory.store(address, width, @get(current.c))
+}
+
+fn Machine.address(edit self, base: u32, offset: u32, width: Width) -> Size fails Problem {
+  address = @use(:address, value.apply(:add, @get(base), @get(offset)))
+  @inside_memory(address, u64(width))
+}
+
+fn Machine.inside_memory(self, address: u64, size: u64) -> Size fails Problem {
+  end = u64(@memory.size)
+  if size > end or address > end - size { fail :outside_memory(address) }
+  Int(address)
+}
+
+// Returns the size of an instruction's ranges, with one warning for all that's unset about where
+// they lie. If they're known to be empty, it doesn't matter where they start.
+fn Machine.range_size(edit self, starts: [u32], size: u32) -> u64 {
+  if @slots[size] == Word { bits: 0 } { return 0 }
+
+  var origins = List<Origin>()
+  for slot in starts { @add_origins(slot, edit origins) }
+  @add_origins(size, edit origins)
+  if not origins.is_empty() { @warn(:address, origins) }
+  @slots[size].bits
+}
+
+fn Machine.add_origins(self, slot: u32, edit origins: List<Origin>) {
+  for share in @get(slot).shares() { _ = origins.push_unique(share.origin) }
+}
+
+fn Machine.range_start(self, slot: u32, size: u64) -> Size fails Problem {
+  @inside_memory(@slots[slot].bits, size)
+}
+
+fn Machine.write(edit self, address: Size, size: Size) {
+  var origins = Set<Origin>()
+  for at in address..address + size by 8 {
+    width = min(8, address + size - at)
+    written = @memory.load_word(at, width)
+    @output.extend(written.bits.le_bytes()[..width])
+    if written.unset != 0 {
+      for share in @memory.load(at, width).shares() { _ = origins.add(share.origin) }
+    }
+  }
+
+  if not origins.is_empty() { @warn(:output, origins.keys()) }
+}
