@@ -10,12 +10,6 @@ import ./program
 import ./report
 import ./word
 
-pub type HeapSize = machine.HeapSize
-
-pub type StackSize = machine.StackSize
-
-pub type Register = machine.Register
-
 pub type Program = program.Program
 pub type SyntaxError = program.SyntaxError
 pub type Mistake = program.Mistake
@@ -23,6 +17,9 @@ pub type Place = program.Place
 
 pub type Machine = machine.Machine
 pub type Options = machine.Options
+pub type StackSize = machine.StackSize
+pub type HeapSize = machine.HeapSize
+pub type Register = machine.Register
 pub type Status = machine.Status
 pub type Word = word.Word
 

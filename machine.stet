@@ -86,6 +86,11 @@ pub fn Machine.run<E>(edit self, warn: fn(Warning) fails E, max_steps: Size = 1 
 // Returns the output so far, and forgets it.
 pub fn Machine.take_output(edit self) -> List<u8> { replace(edit @output, []) }
 
+// The line of the instruction that's next, or none if there's none left to run.
+pub fn Machine.next_line(self) -> Int? {
+  if @is_halted or @fault is not none { none } else { @program.places.get(@next)?.line }
+}
+
 pub fn Machine.register(self, number: Register) -> Word { @slots[number] }
 
 // Returns a byte of memory with its shadow, or none if the address is outside memory.
