@@ -1,4 +1,6 @@
 // The machine: runs a program, and warns when an unset bit reaches a branch, an address or output.
+part sprint
+
 import ./allocator { Allocator }
 import ./instruction { Instruction, register_count, stack_pointer }
 import ./memory { Memory, Width, page_size }
@@ -78,6 +80,7 @@ pub fn Machine.run<E>(edit self, warn: fn(Warning) fails E, max_steps: Size = 1 
     while @warnings.pop_front() is some(warning) { warn(warning) }
     if @fault is some(fault) { fail fault }
     if @is_halted { return :halted }
+    @sprint(limit)
     if @steps == limit { return :paused }
     @step()
   }
@@ -134,8 +137,12 @@ fn Machine.execute(edit self, current: Instruction) fails Problem {
     :if_below => if @compare(:below, a, b) { @next = c }
     :if_not_below => if not @compare(:below, a, b) { @next = c }
     :jump => @next = @target(a)
-    :call => @call(@target(a))
-    :return_back => @return_back()
+    :call => {
+      target = @target(a)
+      push_call(edit @calls, edit @slots[stack_pointer].bits, @next)
+      @next = target
+    }
+    :return_back => @next = pop_call(edit @calls, edit @slots[stack_pointer].bits)
     :halt => @is_halted = true
     :load1 => @load(current, 1)
     :load2 => @load(current, 2)
@@ -212,23 +219,23 @@ fn Machine.target(edit self, slot: u32) -> Int fails Problem {
 }
 
 // How much of the stack is free. It ends where the page of globals does.
-inline fn Machine.stack_room(self) -> u64 { @slots[stack_pointer].bits - page_size }
+inline fn stack_room(sp: u64) -> u64 { sp - page_size }
 
-inline fn Machine.call(edit self, target: Int) fails Problem {
-  if @stack_room() < call_size { fail :stack_overflow }
-  @calls.push(Call { return_to: u32(@next), stack_pointer: @slots[stack_pointer].bits })
-  @slots[stack_pointer].bits -= call_size
-  @next = target
+inline fn push_call(edit calls: List<Call>, edit sp: u64, return_to: Int) fails Problem {
+  if stack_room(sp) < call_size { fail :stack_overflow }
+  calls.push(Call { return_to: u32(return_to), stack_pointer: sp })
+  sp -= call_size
 }
 
-inline fn Machine.return_back(edit self) fails Problem {
-  call = @calls.pop() else fail :return_without_call
-  @slots[stack_pointer].bits = call.stack_pointer
-  @next = call.return_to
+// Returns the instruction to go back to.
+inline fn pop_call(edit calls: List<Call>, edit sp: u64) -> Int fails Problem {
+  call = calls.pop() else fail :return_without_call
+  sp = call.stack_pointer
+  call.return_to
 }
 
 fn Machine.enter(edit self, size: u64) fails Problem {
-  if size > @stack_room() { fail :stack_overflow }
+  if size > stack_room(@slots[stack_pointer].bits) { fail :stack_overflow }
   padded = size.round_up(8)
   @slots[stack_pointer].bits -= padded
   address = Int(@slots[stack_pointer].bits)
