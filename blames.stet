@@ -18,6 +18,11 @@ pub fn Blames.get(self, page: Int, slot: Int) -> Blame {
   if @pages[page].table is some(table) { @tables[table][slot] } else { :one(@pages[page].origin) }
 }
 
+// The origin of a page that has no table.
+pub fn Blames.only_origin(self, page: Int) -> Origin? {
+  if @pages[page].table is none { @pages[page].origin } else { none }
+}
+
 // Blames the words in `from..to`. `is_first` says that the page has had no unset bits till now.
 pub fn Blames.fill(edit self, page: Int, from: Int, to: Int, blame: Blame, is_first: Bool) {
   if blame is :one(origin) and to - from == words_per_page {

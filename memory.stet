@@ -81,10 +81,7 @@ pub fn Memory.store(edit self, address: Size, width: Width, stored: Value) {
 pub fn Memory.mark_unset(edit self, address: Size, size: Size, origin: Origin) {
   require address % 8 == 0, size % 8 == 0
 
-  for_each_page(address / 8, size / 8, (page, from, to) => {
-    @blames.fill(page, from, to, :one(origin), is_first: @shadow.is_wholly_set(page))
-    @shadow.fill(page, from, to, is_unset: true)
-  })
+  for_each_page(address / 8, size / 8, (page, from, to) => @mark(page, from, to, :unset(origin)))
 }
 
 // Stores the low byte of `byte` at every address in a range.
@@ -96,10 +93,10 @@ pub fn Memory.fill(edit self, address: Size, size: Size, byte: Value) {
   if tail > 0 { @store(address + size - tail, tail, pattern) }
 
   for_each_page((address + head) / 8, (size - head) / 8, (page, from, to) => {
-    if pattern.word.unset == 0 {
+    if uniformity(pattern) is some(uniform) {
       if @pages[page] == untouched { @touch(page) }
       @contents[@pages[page]][from..to].fill(pattern.word.bits)
-      @mark_set(page, from, to)
+      @mark(page, from, to, uniform)
     } else {
       for slot in from..to { @put(page * words_per_page + slot, all_bits, pattern) }
     }
@@ -137,18 +134,19 @@ pub fn Memory.copy_bytes(edit self, to: Size, from: Size, size: Size) {
 
 fn Memory.copy_words(edit self, to: Size, from: Size, count: Size, is_backward: Bool) {
   (page, first) = split(to / 8)
-  is_set = @shadow.is_wholly_set(from / page_size)
-    and @shadow.is_wholly_set((from + 8 * count - 1) / page_size)
+  uniform = @page_uniformity(from / page_size)
+  is_uniform =
+    uniform is not none and uniform == @page_uniformity((from + 8 * count - 1) / page_size)
   for step in 0..count {
     n = if is_backward { count - 1 - step } else { step }
-    if is_set {
+    if is_uniform {
       @put_bits(page, first + n, all_bits, @load_word(from + 8 * n, 8).bits)
     } else {
       @copy_one(to + 8 * n, from + 8 * n, 8)
     }
   }
 
-  if is_set { @mark_set(page, first, first + count) }
+  if is_uniform and uniform is some(state) { @mark(page, first, first + count, state) }
 }
 
 inline fn Memory.copy_one(edit self, to: Size, from: Size, width: Width) {
@@ -160,9 +158,31 @@ inline fn Memory.copy_one(edit self, to: Size, from: Size, width: Width) {
   }
 }
 
-fn Memory.mark_set(edit self, page: Int, from: Int, to: Int) {
-  @shadow.fill(page, from, to, is_unset: false)
-  if @shadow.is_wholly_set(page) { @blames.forget(page) }
+// Bits that are all set, or all unset with one origin. A run of them is marked in one go, so a
+// whole page of them needs neither a shadow page nor a table of blames, even for a moment.
+type Uniform = set | unset(Origin)
+
+fn uniformity(of: Value) -> Uniform? {
+  if of.word.unset == 0 { return :set }
+  if of.word.unset == all_bits and of.blame is :one(origin) { :unset(origin) } else { none }
+}
+
+fn Memory.page_uniformity(self, page: Int) -> Uniform? {
+  if @shadow.is_wholly_set(page) { return :set }
+  if @shadow.is_wholly_unset(page) { :unset(try @blames.only_origin(page)) } else { none }
+}
+
+fn Memory.mark(edit self, page: Int, from: Int, to: Int, state: Uniform) {
+  match state {
+    :set => {
+      @shadow.fill(page, from, to, is_unset: false)
+      if @shadow.is_wholly_set(page) { @blames.forget(page) }
+    }
+    :unset(origin) => {
+      @blames.fill(page, from, to, :one(origin), is_first: @shadow.is_wholly_set(page))
+      @shadow.fill(page, from, to, is_unset: true)
+    }
+  }
 }
 
 // Calls `visit` with each page that a run of words touches, and the slots that it covers there.

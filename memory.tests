@@ -26,6 +26,15 @@ test "a page that turns wholly set and mixed again forgets its old origins" {
   expect memory.load(8, 8).shares().is_empty()
 }
 
+test "whole pages that are copied or filled from one origin need no table of blames" {
+  var memory = Memory.new(8, garbage: 0)
+  memory.mark_unset(0, 3 * page_size, :register(1))
+  memory.copy_bytes(4 * page_size, 5, 2 * page_size)
+  memory.fill(6 * page_size, page_size, unset_from(2, 0xff))
+  expect [4, 5, 6].map(page => memory.blames.only_origin(page))
+    == [:register(1), :register(1), :register(2)]
+}
+
 // The plain version keeps every byte by itself, with an origin for each bit that's unset.
 type Byte { bits: u8, origins: [Origin?; 8] }
 

@@ -34,6 +34,7 @@ pub fn Shadow.new(page_count: Size) -> Shadow {
 pub fn Shadow.mixed_page_count(self) -> Int { @pool.size - 2 - @spare_set.size - @spare_unset.size }
 
 pub inline fn Shadow.is_wholly_set(self, page: Int) -> Bool { @pages[page].shadow == all_set }
+pub fn Shadow.is_wholly_unset(self, page: Int) -> Bool { @pages[page].shadow == all_unset }
 
 pub inline fn Shadow.get(self, page: Int, slot: Int) -> u64 { @pool[@pages[page].shadow][slot] }
 
