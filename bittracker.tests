@@ -60,6 +60,7 @@ test "bits that can't matter are quiet" {
   expect warnings("shl r1, r1, 8 / out r1") == []
   expect warnings("xor r1, r1, r1 / sub r2, r2, r2 / print r1 / print r2 / beq r3, r3, end / end:")
     == []
+  expect warnings("add r1, r1, r1 / and r1, r1, 1 / out r1") == []
   expect warnings("copy r1, r2, 0 / write r1, 0") == []
 }
 
