@@ -16,3 +16,18 @@
 5. A page that's wholly set or wholly unset has no shadow page of its own, and sharing one never
    lets a write to one page show in another.
 6. Tracking doesn't change what my program computes.
+
+## Other rules
+- A warning doesn't set the bits that it's about, so a later use of them warns again. The program
+  goes on with the bits that it really holds.
+- The size given to `enter`, `alloc`, `copy`, `fill` or `write` counts as an address, and so does the
+  operand of `free`. The target of `jump` or `call` counts as a branch.
+- A range whose size is a known 0 never warns or faults, wherever it starts.
+- What's loaded through an unset address has the shadow of the memory that was really read.
+- If unset bits from several origins reach the same bit, one of them is named: the nearest below it
+  in a sum, the most significant in a comparison, the divisor's in a division, and otherwise the first
+  operand's.
+- Any byte of memory can be read or written, whether or not it's in a frame or a block. Frames and
+  blocks are padded to whole words, and the padding is unset too.
+- A program faults on an access outside memory, a jump to no instruction, a `ret` with no call, a full
+  stack or heap, or a `free` of anything but a live block. The instruction's warnings come first.

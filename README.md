@@ -1,3 +1,107 @@
 # bittracker
-A package that shadows every bit of a simulated machine, and complains only when a value that was
-never set affects a branch, an address or output.
+A package that runs programs on an invented machine, with a shadow for every bit of its registers
+and memory. It warns only when a bit that was never set affects a branch, an address or output, and
+names the instruction and the stack frame or allocation that the bit came from. Copying unset bytes
+is quiet, and so is computing with them.
+
+Add it with `stet add DIR local/bittracker`, where DIR is this folder.
+
+```stet
+import local/bittracker { Machine }
+
+const source = """
+  alloc r1, 8
+  load1 r2, [r1]     ; Reading unset memory is fine.
+  or    r2, r2, 1    ; This sets one bit.
+  and   r3, r2, 1
+  print r3           ; Fine, since the rest are masked off.
+  print r2           ; Not fine.
+  """
+
+fn main() {
+  var machine = Machine.new(bittracker.assemble(source))
+  _ = machine.run(warning => Console.print("{warning}"))
+  Console.print(machine.output.utf8_lossy())
+}
+```
+```text
+output depends on unset bits at line 6 (`print r2`)
+  from the 8-byte block at 0x101000, made at line 1 (`alloc r1, 8`)
+1
+1
+```
+
+demo/ has a longer sample, and runs your own files too:
+
+    stet build demo/main.stet -o tmp/demo && tmp/demo demo/point.asm
+
+## Calls
+| Call | What it does |
+|-|-|
+| `assemble(source)` | Returns a Program, or fails with a SyntaxError. |
+| `Machine.new(program, options)` | Makes a machine with everything unset. Options has `input`, `stack_size` (1 MiB, and under 1 GiB), `heap_size` (64 MiB, and up to 3 GiB) and `garbage`, the word that fresh registers and memory really hold (0). |
+| `run(warn, max_steps)` | Runs until it's `:halted`, or `:paused` after `max_steps`, if you give that. It calls `warn` with each Warning, and goes on unless `warn` fails. It fails with a Fault if the program crashes. |
+| `output`, `take_output()` | What the program has written. |
+| `register(n)`, `byte_at(address)` | A Word, with the `bits` that are held and a mask of those that are `unset`. |
+| `steps`, `next_line()` | How many instructions have run, and the line of the next. |
+| `mixed_page_count()` | How many 4 KiB pages need a shadow page of their own. Wholly set pages share one, and wholly unset pages another. |
+
+A Warning prints as above. Its fields are the `use`, the instruction's `site`, and the bits' `sources`.
+
+## The machine
+It has 64-bit registers `r0` to `r15`, and a stack pointer `sp` that a program can only read. Memory
+is little-endian, and needs no alignment. Its first 4096 bytes are for globals, then comes the stack,
+and then the heap.
+
+A line is `label: instruction ; comment`, and each part is optional. A label that starts with a dot
+is local to the last one that doesn't. Below, `d` is a register, and any other operand is a register,
+a label or a number such as `-7` or `0xff`. An address is `[x]`, `[x+y]` or `[x-8]`.
+
+| Instruction | What it does |
+|-|-|
+| `mov d, x` | Copies a value. |
+| `and`, `or`, `xor`, `add`, `sub`, `mul d, x, y` | The usual, wrapping around. |
+| `div`, `rem d, x, y` | Unsigned. Dividing by 0 gives -1, with `x` left over. |
+| `shl`, `shr`, `sar d, x, y` | Shifts by the low 6 bits of `y`. `sar` keeps the sign. |
+| `eq`, `lt`, `ltu d, x, y` | Gives 1 or 0. A `u` means unsigned. |
+| `beq`, `bne`, `blt`, `bge`, `bltu`, `bgeu x, y, label` | Compares and branches. |
+| `jump x`, `call x`, `ret` | A call takes 8 bytes of stack, and `ret` puts `sp` back as it was. |
+| `load1`, `load2`, `load4`, `load8 d, [address]` | Loads that many bytes, and fills the rest with zeros. |
+| `store1`, `store2`, `store4`, `store8 [address], x` | Stores the low bytes of `x`. |
+| `copy to, from, size` | Copies bytes. The ranges may overlap. |
+| `fill to, x, size` | Fills bytes with the low byte of `x`. |
+| `enter size` | Makes an unset stack frame at `sp`, which it lowers by whole words. |
+| `alloc d, size`, `free x` | Makes an unset block on the heap, or frees one. |
+| `in d` | Reads a byte of input, or -1 at its end. |
+| `out x`, `print x`, `write from, size` | Writes the low byte of `x`, a signed number and a newline, or bytes of memory. |
+| `halt` | Stops, as running past the last line does. |
+
+The shadow rules are exact for one instruction, except that `mul`, `div` and `rem` may call too many
+bits unset. They don't know that two registers hold the same garbage, so `xor r1, r1, r1` is set, but
+the `xor` of a register and its copy isn't.
+
+## What's proved
+These are about the shadow rule of a single operation on two words (proved.stet).
+- A bit that's called set in the result of a mask, `xor`, sum, difference, shift or comparison is the
+  same whatever garbage the operands' unset bits held.
+- A bit that's masked by a known zero in `and`, or a known one in `or`, is set.
+- Set operands give a set result.
+
+## What's only tested
+- That no uncertainty is lost in `mul`, `div` and `rem`, and that the other rules are exact, by trying
+  all garbage in small cases.
+- That the machine applies those rules, warns at every use and nowhere else, and computes the right
+  answers. Random programs run beside a plain machine, and beside twins that have other garbage.
+- That a bit's origin is right, through arithmetic and through memory, and that exactly the mixed pages
+  have their own shadow. Memory is compared with a plain list of bytes.
+- The assembler and the allocator.
+
+Indexes and sums inside the package are checked at run time where the compiler couldn't prove them.
+
+## Speed and space
+bench/main.stet times it. On one core of a small server, an instruction takes about 3 ns in
+arithmetic on set values, 7 to 9 ns in code that's full of calls or stores, and 20 ns in a loop over
+unset values. With two million live blocks, an `alloc` and a `free` take 0.8 µs together.
+
+A page costs about 40 bytes until it's written, so setting a gibibyte takes 1.03 GiB. A mixed page
+takes another 4 KiB, and one with unset bits from several origins another 12 KiB.
