@@ -180,14 +180,11 @@ pub proof fn shift_covers(shift: Operation, a: Word, amount: Word, x: u64, y: u6
   prove compute(shift, x, y) == compute(shift, x, places)
   if (amount.unset & 63) == 0 {
     prove (amount.bits & 63) == places
-    prove compute(shift, a.bits, amount.bits) == compute(shift, a.bits, places)
-    prove compute(shift, a.unset, amount.bits) == compute(shift, a.unset, places)
   } else {
     doubt = doubt_from(shift, a, amount, places)
     prove ((places ^ amount.bits) & ~amount.unset & 63) == 0
     prove (changed & ~doubt) == 0
     unset = unset_in_any_shift(shift, a, amount)
-    prove (doubt_from(shift, a, amount, u64(Int(places))) & ~unset) == 0
     subsets_chain(compute(shift, a.bits, amount.bits) ^ compute(shift, x, y), doubt, unset)
   }
 }
@@ -203,5 +200,5 @@ proof fn shift_moves_garbage(shift: Operation, a: Word, x: u64, places: Int) {
   require could_be(a, x), 0 <= places < 64
 
   spec changed = compute(shift, a.bits, u64(places)) ^ compute(shift, x, u64(places))
-  claim (changed & ~compute(shift, a.unset, u64(places))) == 0 by { cases places }
+  claim (changed & ~compute(shift, a.unset, u64(places))) == 0
 }
