@@ -1,7 +1,6 @@
 // Little-endian memory, with a shadow bit and an origin for each of its bits.
 //
 // It's kept as aligned 64-bit words. Callers check that an access is inside it.
-import hint
 import ./blames { Blames }
 import ./shadow { Shadow, words_per_page }
 import ./value { Origin, Value }
@@ -249,7 +248,6 @@ fn Memory.put(edit self, index: Size, mask: u64, take stored: Value) {
 
 // Gives a page contents of its own.
 fn Memory.touch(edit self, page: Int) {
-  hint.no_inline()
   @pages[page] = u32(@contents.size)
   @contents.push(@contents[untouched])
 }

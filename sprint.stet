@@ -2,11 +2,8 @@
 // leaves anything that needs an origin, a warning or a fault to `step`.
 part of machine
 
-import hint
-
 // Runs until `steps` reaches the limit, or it comes to an instruction that it doesn't handle.
 fn Machine.sprint(edit self, limit: Int) {
-  hint.no_inline()
   instructions = @program.instructions[..]
   edit slots = @slots[..]
   var next = @next, steps = @steps
