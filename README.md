@@ -99,9 +99,11 @@ These are about the shadow rule of a single operation on two words (proved.stet)
 Indexes and sums inside the package are checked at run time where the compiler couldn't prove them.
 
 ## Speed and space
-bench/main.stet times it. On one core of a small server, an instruction takes about 3 ns in
-arithmetic on set values, 7 to 9 ns in code that's full of calls or stores, and 20 ns in a loop over
-unset values. With two million live blocks, an `alloc` and a `free` take 0.8 µs together.
+bench/main.stet times it. On one core of a small server, an instruction takes 2 to 3 ns in arithmetic
+on set values, 5 to 9 ns in code that's full of calls or stores, and 13 to 20 ns in a loop over unset
+values. With two million live blocks, an `alloc` and a `free` take under 1 µs together. Filling all
+4 GiB of the largest machine and then copying it takes about 7 s.
 
 A page costs about 40 bytes until it's written, so setting a gibibyte takes 1.03 GiB. A mixed page
-takes another 4 KiB, and one with unset bits from several origins another 12 KiB.
+takes another 4 KiB, and one that has had unset bits from several origins another 12 KiB
+until it's wholly set. The space of such pages is reused, but a machine never shrinks.
