@@ -81,3 +81,94 @@ test "two sources in one byte are told apart" {
   expect warnings(packed + " / and r4, r4, 0x10 / out r4") == ["output 11: frame 2"]
   expect warnings(packed + " / out r4") == ["output 10: block 1, frame 2"]
 }
+
+// An instruction that reads r1, with the number that r1 holds and the bits of it that are used.
+data Reading { instruction: Text, holds: u64, use: Use? = none, used: u64 = word.all_bits }
+
+const readings: List<Reading> = [
+  Reading { instruction: "beq r1, 5, end", holds: 5, use: :branch },
+  Reading { instruction: "bne 5, r1, end", holds: 5, use: :branch },
+  Reading { instruction: "bltu 0, r1, end", holds: 0, use: :branch },
+  Reading { instruction: "bgeu r1, -1, end", holds: word.all_bits, use: :branch },
+  Reading { instruction: "blt r1, 0, end", holds: 0, use: :branch, used: word.sign_bit },
+  Reading { instruction: "bge -1, r1, end", holds: 0, use: :branch, used: word.sign_bit },
+  Reading { instruction: "jump r1", holds: 5, use: :branch },
+  Reading { instruction: "call r1", holds: 5, use: :branch },
+  Reading { instruction: "load1 r2, [r1]", holds: 8, use: :address },
+  Reading { instruction: "load2 r2, [8+r1]", holds: 8, use: :address },
+  Reading { instruction: "load4 r2, [r1-8]", holds: 8, use: :address },
+  Reading { instruction: "load8 r2, [r1]", holds: 8, use: :address },
+  Reading { instruction: "store1 [r1], 0", holds: 8, use: :address },
+  Reading { instruction: "store2 [8+r1], 0", holds: 8, use: :address },
+  Reading { instruction: "store4 [r1-8], 0", holds: 8, use: :address },
+  Reading { instruction: "store8 [r1], 0", holds: 8, use: :address },
+  Reading { instruction: "copy r1, 8, 8", holds: 8, use: :address },
+  Reading { instruction: "copy 8, r1, 8", holds: 8, use: :address },
+  Reading { instruction: "copy 8, 8, r1", holds: 8, use: :address },
+  Reading { instruction: "copy 8, 8, r1", holds: 0, use: :address },
+  Reading { instruction: "fill r1, 0, 8", holds: 8, use: :address },
+  Reading { instruction: "fill 8, 0, r1", holds: 8, use: :address },
+  Reading { instruction: "fill 8, 0, r1", holds: 0, use: :address },
+  Reading { instruction: "write r1, 8", holds: 8, use: :address },
+  Reading { instruction: "write 8, r1", holds: 8, use: :address },
+  Reading { instruction: "write 8, r1", holds: 0, use: :address },
+  Reading { instruction: "enter r1", holds: 8, use: :address },
+  Reading { instruction: "alloc r2, r1", holds: 8, use: :address },
+  Reading { instruction: "free r1", holds: 0x10_1000, use: :address },
+  Reading { instruction: "out r1", holds: 8, use: :output, used: 0xff },
+  Reading { instruction: "print r1", holds: 8, use: :output },
+  Reading { instruction: "mov r2, r1", holds: 8 },
+  Reading { instruction: "store1 [8], r1", holds: 8 },
+  Reading { instruction: "store2 [7], r1", holds: 8 },
+  Reading { instruction: "store4 [8], r1", holds: 8 },
+  Reading { instruction: "store8 [4093], r1", holds: 8 },
+  Reading { instruction: "fill 3, r1, 20", holds: 8 },
+  Reading { instruction: "fill r1, 0, 0", holds: 8 },
+  Reading { instruction: "copy r1, r1, 0", holds: 8 },
+  Reading { instruction: "write r1, 0", holds: 8 },
+]
+
+// The memory that's read is set, so that the inner loop has no other reason to pass these up.
+test "one unset bit, in any place of any operand, warns exactly if it's used" {
+  Reading { instruction, holds, use, used } = each(readings)
+  for place in 0..64 {
+    bit = u64(1) << place
+    found = warnings(
+      "fill 0, 0, 32 / alloc r3, 8 / and r1, r9, {bit} / xor r1, r1, {holds} / {instruction} / end:"
+    )
+
+    expect found == if use is some(kind) and (bit & used) != 0 { ["{kind.name} 5: r9"] } else { [] }
+  }
+}
+
+test "one unset bit, in any place, survives each way of copying it" {
+  copying = each(
+    "mov r2, r1",
+    "store8 [8], r1 / load8 r2, [8]",
+    "store8 [4093], r1 / load8 r2, [4093]",
+    "store8 [8], r1 / copy 4091, 8, 8 / load8 r2, [4091]",
+    "store8 [8], r1 / copy 9, 0, 9000 / load8 r2, [17]",
+  )
+
+  for place in 0..64 {
+    bit = u64(1) << place
+    var tracked = start("fill 0, 0, 9999 / and r1, r9, {bit} / {copying}")
+    expect tracked.run(warning => panic("{warning}")) == :halted
+    expect tracked.register(2) == Word { bits: 0, unset: bit }
+  }
+}
+
+test "a long write is reported for one unset bit, wherever that is" {
+  size = 3 * 4096 + 5
+  at = each(0, 7, 8, 4095, 4096, 8191, 3 * 4096, size - 1, size)
+  found = warnings(
+    "fill 3, 0, {size} / and r1, r9, {1 << (at % 8)} / store1 [3+{at}], r1 / write 3, {size}"
+  )
+
+  expect found == if at < size { ["output 4: r9"] } else { [] }
+}
+
+test "a write of a mebibyte is reported for its last byte" {
+  expect warnings("alloc r1, 0x100000 / fill r1, 0, 0xfffff / write r1, 0x100000")
+    == ["output 3: block 1"]
+}
