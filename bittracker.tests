@@ -172,3 +172,94 @@ test "a write of a mebibyte is reported for its last byte" {
   expect warnings("alloc r1, 0x100000 / fill r1, 0, 0xfffff / write r1, 0x100000")
     == ["output 3: block 1"]
 }
+
+fn only_warning(source: Str) -> Warning {
+  var tracked = start(source), found = List<Warning>()
+  expect tracked.run(warning => found.push(warning)) == :halted
+  [warning] = found else panic("there were {found.size} warnings")
+  warning
+}
+
+fn regions(warning: Warning) -> List<Region> {
+  warning.sources.filter_map(source => match source {
+    :frame(region) | :block(region) => region
+    :register(_) | :unreserved => none
+  })
+}
+
+test "a write names every source once, however many there are" {
+  // Each block is 24 bytes, so that they fill three pages and some cross from one to the next.
+  found = regions(
+    only_warning(
+      "mov r2, 500 / again: alloc r1, 24 / sub r2, r2, 1 / bne r2, 0, again / write 0x101000, 12000"
+    )
+  )
+
+  expect found.map(region => region.address) == List.filled_by(500, n => 0x10_1000 + 24 * n)
+}
+
+test "a frame or a block is named with the size that was asked for" {
+  size = each(1, 7, 8, 9, 4097)
+  expect regions(only_warning("enter {size} / write sp, 1")).map(r => (r.address, r.size))
+    == [(0x10_1000 - (size + 7) / 8 * 8, size)]
+  expect regions(only_warning("alloc r1, {size} / write r1, 1")).map(r => (r.address, r.size))
+    == [(0x10_1000, size)]
+}
+
+test "the padding of a frame or a block is unset too, and its neighbors are left alone" {
+  (reserve, from, to) = each(
+    ("alloc r1, 0", 0, 8),
+    ("alloc r1, 1", 0, 8),
+    ("alloc r1, 8", 0, 8),
+    ("alloc r1, 9", 0, 16),
+    ("enter 0", 0, 0),
+    ("enter 1", -8, 0),
+    ("enter 8", -8, 0),
+    ("enter 9", -16, 0),
+  )
+
+  // The stack ends where the heap starts.
+  var tracked = start("fill {0x10_1000 - 32}, 7, 64 / {reserve}")
+  expect tracked.run(warning => panic("{warning}")) == :halted
+  for offset in -32..32 {
+    expect tracked.byte_at(0x10_1000 + offset)
+      == Word { bits: 7, unset: if from <= offset < to { 0xff } else { 0 } }
+  }
+}
+
+test "the padding of an empty block is blamed on that block" {
+  found = regions(only_warning("alloc r1, 8 / free r1 / alloc r1, 0 / write r1, 8"))
+  expect found.map(region => (region.site.place.line, region.size)) == [(3, 0)]
+}
+
+test "a use, a frame, a block and a fault each name the call that was running" {
+  var tracked = start("""
+    main:   call outer
+    outer:  call middle
+    middle: call inner
+            enter 8
+            call user
+            free 0
+    inner:  alloc r1, 8
+            ret
+    user:   load8 r2, [r1]
+            load8 r3, [sp+8]
+            shl r3, r3, 32
+            shr r2, r2, 32
+            or r2, r2, r3
+            print r2
+            ret
+    """)
+
+  var found = List<Warning>()
+  expect tracked.run(warning => found.push(warning)) fails Fault {
+    site: Site { called_from: some(Place { line: 2, .. }), .. },
+    ..,
+  }
+
+  expect found.map(warning => "{warning}").join("\n") == """
+    output depends on unset bits at line 14 (`print r2`) in user, called from line 5
+      from the 8-byte block at 0x101000, made at line 7 (`alloc r1, 8`) in inner, called from line 3
+      from the 8-byte stack frame at 0x100fe8, made at line 4 (`enter 8`) in middle, called from line 2
+    """
+}
