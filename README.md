@@ -82,14 +82,13 @@ the `xor` of a register and its copy isn't.
 
 ## What's proved
 These are about the shadow rule of a single operation on two words (proved.stet).
-- A bit that's called set in the result of a mask, `xor`, sum, difference, shift or comparison is the
-  same whatever garbage the operands' unset bits held.
+- A bit that's called set in the result of any operation is the same whatever garbage the operands'
+  unset bits held.
 - A bit that's masked by a known zero in `and`, or a known one in `or`, is set.
 - Set operands give a set result.
 
 ## What's only tested
-- That no uncertainty is lost in `mul`, `div` and `rem`, and that the other rules are exact, by trying
-  all garbage in small cases.
+- That the rules other than `mul`, `div` and `rem` are exact, by trying all garbage in small cases.
 - That the machine applies those rules, warns at every use and nowhere else, and computes the right
   answers. Random programs run beside a plain machine, and beside twins that have other garbage.
 - That a bit's origin is right, through arithmetic and through memory, and that exactly the mixed pages

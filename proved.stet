@@ -1,14 +1,13 @@
 // Laws of the shadow rules. This file is only here for its proofs.
-import ./word { Operation, Word, apply, compute, could_be, shift_covers }
+import ./word { Operation, Word, apply, compute, could_be }
 
 // No uncertainty is lost: a bit that's called set is the same whatever the garbage was.
 pub proof fn set_bits_ignore_garbage(operation: Operation, a: Word, b: Word, x: u64, y: u64) {
   require could_be(a, x), could_be(b, y)
-  require operation is not :multiply | :divide | :remainder  // These are only tested.
 
-  claim could_be(apply(operation, a, b), compute(operation, x, y)) by { cases operation }
+  claim could_be(apply(operation, a, b), compute(operation, x, y))
 
-  if operation is :shift_left | :shift_right | :shift_signed { shift_covers(operation, a, b, x, y) }
+  word.each_rule_covers(operation, a, b, x, y)
 }
 
 // None is made up, either.

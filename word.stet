@@ -1,6 +1,7 @@
 // A machine word with its shadow, and the rules that carry the shadow through each operation.
 //
 // A rule may call a bit set only if no choice of the operands' unset bits could change it.
+part proofs/word
 
 // `bits` is what the machine really holds, garbage included. `unset` has a 1 for each bit that
 // depends on something that was never set.
@@ -86,23 +87,36 @@ fn unset_in_difference(a: Word, b: Word) -> u64 {
 
 // Long multiplication, so that known zeros in either operand still mask.
 fn unset_in_product(a: Word, b: Word) -> u64 {
+  claim covers_rows(Word { bits: a.bits *% b.bits, unset: result }, a, b, 0)
+  claim if (a.unset | b.unset) == 0 { result == 0 }
+
+  proof set_operands_have_one_product(a, b)
   if (a.unset | b.unset) == 0 { return 0 }
 
   var total = Word { bits: 0 }, digits = b.highest()
   while digits != 0 {
     decreases digits
+    invariant (digits & ~b.highest()) == 0
+    invariant covers_rows(total, a, b, digits)
+    invariant total.bits == a.bits *% (b.bits & ~digits)
 
     place = digits.trailing_zeros()
-    row = Word {
-      bits: if ((b.bits >> place) & 1) == 1 { a.bits <<% place } else { 0 },
-      unset: (if ((b.unset >> place) & 1) == 1 { a.highest() } else { a.unset }) <<% place,
-    }
-
+    row = row_at(a, b, place)
+    proof adding_a_row(total, a, b, digits)
+    proof one_more_digit(a.bits, b.bits, digits)
     total = Word { bits: total.bits +% row.bits, unset: unset_in_sum(total, row) }
     digits &= digits - 1
   }
 
   total.unset
+}
+
+// `a` times one binary digit of `b`.
+inline fn row_at(a: Word, b: Word, place: Int) -> Word {
+  Word {
+    bits: if ((b.bits >> place) & 1) == 1 { a.bits <<% place } else { 0 },
+    unset: (if ((b.unset >> place) & 1) == 1 { a.highest() } else { a.unset }) <<% place,
+  }
 }
 
 // The bits that the least and the greatest quotients start with are the same in all of them.
@@ -167,38 +181,3 @@ fn is_order_open(a: Word, b: Word) -> Bool {
 
 // Whether other garbage in the unset bits could have made the word this number.
 pub spec fn could_be(word: Word, number: u64) -> Bool { ((word.bits ^ number) & ~word.unset) == 0 }
-
-pub proof fn shift_covers(shift: Operation, a: Word, amount: Word, x: u64, y: u64) {
-  require shift is :shift_left | :shift_right | :shift_signed
-  require could_be(a, x), could_be(amount, y)
-
-  spec changed = compute(shift, a.bits, amount.bits) ^ compute(shift, x, y)
-  claim (changed & ~unset_in_shift(shift, a, amount)) == 0
-
-  places = y & 63
-  shift_moves_garbage(shift, a, x, Int(places))
-  prove compute(shift, x, y) == compute(shift, x, places)
-  if (amount.unset & 63) == 0 {
-    prove (amount.bits & 63) == places
-  } else {
-    doubt = doubt_from(shift, a, amount, places)
-    prove ((places ^ amount.bits) & ~amount.unset & 63) == 0
-    prove (changed & ~doubt) == 0
-    unset = unset_in_any_shift(shift, a, amount)
-    subsets_chain(compute(shift, a.bits, amount.bits) ^ compute(shift, x, y), doubt, unset)
-  }
-}
-
-proof fn subsets_chain(inner: u64, middle: u64, outer: u64) {
-  require (inner & ~middle) == 0, (middle & ~outer) == 0
-
-  claim (inner & ~outer) == 0
-}
-
-proof fn shift_moves_garbage(shift: Operation, a: Word, x: u64, places: Int) {
-  require shift is :shift_left | :shift_right | :shift_signed
-  require could_be(a, x), 0 <= places < 64
-
-  spec changed = compute(shift, a.bits, u64(places)) ^ compute(shift, x, u64(places))
-  claim (changed & ~compute(shift, a.unset, u64(places))) == 0
-}

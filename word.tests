@@ -99,3 +99,19 @@ test "each rule matches trying all garbage, for whole words" (
     check_rule(operation, Word { bits: x }, with_unset(y, in_y))
   }
 }
+
+// With too many possibilities to try them all, here are the two extremes and one other.
+fn some_possibilities(word: Word, noise: u64) -> [u64; 3] {
+  [word.lowest(), word.highest(), word.bits ^ (noise & word.unset)]
+}
+
+test "no rule loses uncertainty when many bits are unset" (a: Word, b: Word, noise: [u64; 2]) {
+  for operation in Operation.all {
+    answer = apply(operation, a, b)
+    for x in some_possibilities(a, noise[0]) {
+      for y in some_possibilities(b, noise[1]) {
+        expect ((answer.bits ^ compute(operation, x, y)) & ~answer.unset) == 0
+      }
+    }
+  }
+}
