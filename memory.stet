@@ -21,6 +21,8 @@ pub type Memory {
   shadow: Shadow,
   blames: Blames,
 }
+  claim @size == @pages.size * page_size and @shadow.page_count() == @pages.size
+  claim @shadow.is_valid()
 
 // Every word starts out unset, and holds `garbage`.
 pub fn Memory.new(page_count: Size, garbage: u64) -> Memory {
