@@ -1,6 +1,8 @@
 // Little-endian memory, with a shadow bit and an origin for each of its bits.
 //
 // It's kept as aligned 64-bit words. Callers check that an access is inside it.
+part proofs/memory
+
 import ./blames { Blames }
 import ./shadow { Shadow, words_per_page }
 import ./value { Origin, Value }
@@ -23,9 +25,37 @@ pub type Memory {
 }
   claim @size == @pages.size * page_size and @shadow.page_count() == @pages.size
   claim @shadow.is_valid()
+  claim are_apart(@pages, @contents.size)
+
+// The byte at an address, with its shadow.
+pub spec fn Memory.byte(self, address: Int) -> Word { @word(address / 8).byte(address % 8) }
+
+// Whether this is `before`, but with the low `width` bytes of `stored` at the address.
+pub spec fn Memory.has_stored(
+  self,
+  before: Memory,
+  address: Int,
+  width: Int,
+  stored: Word,
+) -> Bool {
+  @size == before.size and every at in 0..@size {
+    @byte(at)
+      == if address <= at < address + width { stored.byte(at - address) } else { before.byte(at) }
+  }
+}
+
+// Whether `loaded` is the `width` bytes at the address, with known zeros above them.
+pub spec fn Memory.gives(self, address: Int, width: Int, loaded: Word) -> Bool {
+  every n in 0..8 {
+    loaded.byte(n) == if n < width { @byte(address + n) } else { Word { bits: 0 } }
+  }
+}
 
 // Every word starts out unset, and holds `garbage`.
 pub fn Memory.new(page_count: Size, garbage: u64) -> Memory {
+  claim result.size == page_count * page_size
+  claim every at in 0..result.size { result.byte(at).unset == 0xff }
+
   Memory {
     size: page_count * page_size,
     pages: List.filled(page_count, untouched),
@@ -39,6 +69,8 @@ pub fn Memory.mixed_page_count(self) -> Int { @shadow.mixed_page_count() }
 
 // The bits above the width are known zeros.
 pub inline fn Memory.load_word(self, address: Size, width: Width) -> Word {
+  claim result == @loaded(address, width)
+
   (index, shift) = locate(address)
   low = @word_at(index)
   var bits = low.bits >> shift, unset = low.unset >> shift
@@ -53,16 +85,23 @@ pub inline fn Memory.load_word(self, address: Size, width: Width) -> Word {
 
 // The same with its blame, which is slower to find.
 pub fn Memory.load(self, address: Size, width: Width) -> Value {
+  claim result.word == @loaded(address, width)
+
   (index, shift) = locate(address)
   low = @value_at(index).shifted(:shift_right, shift)
   if shift + 8 * width <= 64 { return low.masked(mask_of(width)) }
 
   high = @value_at(index + 1).shifted(:shift_left, 64 - shift)
+  proof halves_join(@word(index), @word(index + 1), address % 8, width)
   value.apply(:bit_or, low, high.masked(mask_of(width)))
 }
 
 // Stores bits that are all set.
 pub inline fn Memory.store_known(edit self, address: Size, width: Width, bits: u64) {
+  claim @has_stored(old self, address, width, Word { bits }) by {
+    stores_bytes(old self, self, address, width, Word { bits })
+  }
+
   (index, shift) = locate(address)
   @put_known(index, mask_of(width) <<% shift, bits <<% shift)
   if shift + 8 * width > 64 {
@@ -71,6 +110,10 @@ pub inline fn Memory.store_known(edit self, address: Size, width: Width, bits: u
 }
 
 pub fn Memory.store(edit self, address: Size, width: Width, stored: Value) {
+  claim @has_stored(old self, address, width, stored.word) by {
+    stores_bytes(old self, self, address, width, stored.word)
+  }
+
   (index, shift) = locate(address)
   @put(index, mask_of(width) <<% shift, stored.shifted(:shift_left, shift))
   if shift + 8 * width > 64 {
@@ -206,11 +249,15 @@ inline fn split(index: Size) -> (Int, Int) { (index / words_per_page, index % wo
 inline fn mask_of(width: Width) -> u64 { all_bits >> (64 - 8 * width) }
 
 inline fn Memory.word_at(self, index: Size) -> Word {
+  claim result == @word(index)
+
   (page, slot) = split(index)
   Word { bits: @contents[@pages[page]][slot], unset: @shadow.get(page, slot) }
 }
 
 fn Memory.value_at(self, index: Size) -> Value {
+  claim result.word == @word(index)
+
   (page, slot) = split(index)
   Value { word: @word_at(index), blame: @blames.get(page, slot) }
 }
@@ -218,15 +265,30 @@ fn Memory.value_at(self, index: Size) -> Value {
 // Each `put` writes the bits of a word that are in the mask, and leaves the others alone.
 
 inline fn Memory.put_bits(edit self, page: Int, slot: Int, mask: u64, bits: u64) {
+  claim @size == old @size and identical(@shadow, old @shadow)
+  claim every p in 0..@pages.size {
+    every s in 0..words_per_page {
+      @held(p, s)
+        == if p == page and s == slot {
+          blend((old self).held(p, s), mask, bits)
+        } else {
+          (old self).held(p, s)
+        }
+    }
+  }
+
   if @pages[page] == untouched { @touch(page) }
   edit held = @contents[@pages[page]][slot]
   held = (held & ~mask) | (bits & mask)
 }
 
 inline fn Memory.put_known(edit self, index: Size, mask: u64, bits: u64) {
+  claim @has_put(old self, index, mask, Word { bits })
+
   (page, slot) = split(index)
   @put_bits(page, slot, mask, bits)
   unset = @shadow.get(page, slot)
+  proof blending_zeros(unset, mask)
   if (unset & mask) != 0 {
     @shadow.put(page, slot, unset & ~mask)
     if @shadow.is_wholly_set(page) { @blames.forget(page) }
@@ -234,6 +296,9 @@ inline fn Memory.put_known(edit self, index: Size, mask: u64, bits: u64) {
 }
 
 fn Memory.put(edit self, index: Size, mask: u64, take stored: Value) {
+  claim @has_put(old self, index, mask, stored.word)
+
+  proof parts_join(@word(index), mask, stored.word)
   if (stored.word.unset & mask) == 0 { return @put_known(index, mask, stored.word.bits) }
 
   (page, slot) = split(index)
@@ -243,6 +308,8 @@ fn Memory.put(edit self, index: Size, mask: u64, take stored: Value) {
     value.apply(:bit_or, @value_at(index).masked(~mask), stored.masked(mask))
   }
 
+  prove merged.word == blended(@word(index), mask, (old stored).word)
+  proof blending_everything(@held(page, slot), merged.word.bits)
   @put_bits(page, slot, all_bits, merged.word.bits)
   @blames.fill(page, slot, slot + 1, merged.blame, is_first: @shadow.is_wholly_set(page))
   @shadow.put(page, slot, merged.word.unset)
@@ -250,6 +317,12 @@ fn Memory.put(edit self, index: Size, mask: u64, take stored: Value) {
 
 // Gives a page contents of its own.
 fn Memory.touch(edit self, page: Int) {
+  proved require @pages.get(page) == untouched
+  claim @size == old @size and identical(@shadow, old @shadow) and @pages[page] != untouched
+  claim every p in 0..@pages.size {
+    every s in 0..words_per_page { @held(p, s) == (old self).held(p, s) }
+  }
+
   @pages[page] = u32(@contents.size)
   @contents.push(@contents[untouched])
 }

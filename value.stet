@@ -35,10 +35,17 @@ pub fn Value.masked(take self, mask: u64) -> Value {
 }
 
 pub fn Value.shifted(self, shift: Operation, places: Int) -> Value {
+  proved require 0 <= places < 64 and shift is :shift_left | :shift_right
+  claim result.word
+    == if shift is :shift_left { @word.raised(places) } else { @word.lowered(places) }
+
   if places == 0 { self } else { apply(shift, self, Value.known(u64(places))) }
 }
 
 pub fn apply(operation: Operation, a: Value, b: Value) -> Value {
+  // Origins never change what's computed, or which bits are unset.
+  claim result.word == word.apply(operation, a.word, b.word)
+
   answer = word.apply(operation, a.word, b.word)
   if answer.unset == 0 { return Value.known(answer.bits) }
 

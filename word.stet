@@ -181,3 +181,21 @@ fn is_order_open(a: Word, b: Word) -> Bool {
 
 // Whether other garbage in the unset bits could have made the word this number.
 pub spec fn could_be(word: Word, number: u64) -> Bool { ((word.bits ^ number) & ~word.unset) == 0 }
+
+pub spec fn Word.raised(self, places: Int) -> Word {
+  require 0 <= places < 64
+
+  Word { bits: @bits <<% places, unset: @unset <<% places }
+}
+
+pub spec fn Word.lowered(self, places: Int) -> Word {
+  require 0 <= places < 64
+
+  Word { bits: @bits >> places, unset: @unset >> places }
+}
+
+// One of the word's bytes with its shadow, counting from the lowest.
+pub spec fn Word.byte(self, n: Int) -> Word {
+  if not (0 <= n < 8) { return Word { bits: 0 } }
+  Word { bits: (@bits >> (8 * n)) & 0xff, unset: (@unset >> (8 * n)) & 0xff }
+}

@@ -1,0 +1,142 @@
+// How memory's pages and words add up to the bytes that its claims speak of.
+part of memory
+
+// No two pages share their contents, unless neither has been written.
+spec fn are_apart(pages: [u32], content_count: Int) -> Bool {
+  content_count > untouched
+    and (every place in pages { place < content_count })
+    and every p, one in pages {
+      every q, other in pages {
+        if p != q and one != untouched { one != other }
+      }
+    }
+}
+
+spec fn Memory.held(self, page: Int, slot: Int) -> u64 {
+  place = @pages.get(page) else return 0
+  words = @contents.get(place) else return 0
+  words.get(slot) else 0
+}
+
+spec fn Memory.word(self, index: Int) -> Word {
+  (page, slot) = (index / words_per_page, index % words_per_page)
+  Word { bits: @held(page, slot), unset: @shadow.at(page, slot) }
+}
+
+spec fn blend(kept: u64, mask: u64, put: u64) -> u64 { (kept & ~mask) | (put & mask) }
+
+proof fn blending_zeros(kept: u64, mask: u64) {
+  claim blend(kept, mask, 0) == kept & ~mask
+  claim if (kept & mask) == 0 { blend(kept, mask, 0) == kept }
+}
+
+proof fn blending_everything(kept: u64, put: u64) { claim blend(kept, all_bits, put) == put }
+
+spec fn blended(kept: Word, mask: u64, put: Word) -> Word {
+  Word { bits: blend(kept.bits, mask, put.bits), unset: blend(kept.unset, mask, put.unset) }
+}
+
+spec fn masked(from: Word, mask: u64) -> Word {
+  Word { bits: from.bits & mask, unset: from.unset & mask }
+}
+
+// An `or` of two words is exact if each has known zeros wherever the other has anything.
+proof fn parts_join(kept: Word, mask: u64, put: Word) {
+  claim word.apply(:bit_or, masked(kept, ~mask), masked(put, mask)) == blended(kept, mask, put)
+  claim if mask == all_bits { blended(kept, mask, put) == put }
+  claim if (put.unset & mask) == 0 {
+    blended(kept, mask, put) == blended(kept, mask, Word { bits: put.bits })
+  }
+}
+
+proof fn halves_join(low: Word, high: Word, skip: Int, width: Width) {
+  require 0 <= skip < 8, skip + width > 8
+
+  claim word.apply(
+    :bit_or,
+    low.lowered(8 * skip),
+    masked(high.raised(64 - 8 * skip), mask_of(width)),
+  ) == joined(low, high, skip, width) by {
+    cases skip
+  }
+}
+
+spec fn Memory.has_put(self, before: Memory, index: Int, mask: u64, put: Word) -> Bool {
+  @size == before.size and every i in 0..@size / 8 {
+    @word(i) == if i == index { blended(before.word(i), mask, put) } else { before.word(i) }
+  }
+}
+
+pub spec fn Memory.loaded(self, address: Size, width: Width) -> Word {
+  claim @gives(address, width, result) by {
+    loads_bytes(@word(address / 8), @word(address / 8 + 1), address % 8, width)
+  }
+
+  joined(@word(address / 8), @word(address / 8 + 1), address % 8, width)
+}
+
+// The `width` bytes that start `skip` bytes into two words.
+spec fn joined(low: Word, high: Word, skip: Int, width: Width) -> Word {
+  require 0 <= skip < 8
+
+  first = low.lowered(8 * skip)
+  second = if skip + width > 8 { high.raised(64 - 8 * skip) } else { Word { bits: 0 } }
+  Word {
+    bits: (first.bits | second.bits) & mask_of(width),
+    unset: (first.unset | second.unset) & mask_of(width),
+  }
+}
+
+proof fn loads_bytes(low: Word, high: Word, skip: Int, width: Width) {
+  require 0 <= skip < 8
+
+  claim every n in 0..8 {
+    joined(low, high, skip, width).byte(n)
+      == if n >= width {
+        Word { bits: 0 }
+      } else if skip + n < 8 {
+        low.byte(skip + n)
+      } else {
+        high.byte(skip + n - 8)
+      }
+  } by {
+    cases skip
+  }
+}
+
+proof fn stores_bytes(before: Memory, after: Memory, address: Size, width: Width, stored: Word) {
+  require after.size == before.size, before.size % 8 == 0
+  require every i in 0..after.size / 8 {
+    after.word(i) == word_after_store(before.word(i), i - address / 8, address % 8, width, stored)
+  }
+
+  claim after.has_stored(before, address, width, stored)
+
+  prove every at in 0..after.size {
+    after.byte(at)
+      == if address <= at < address + width { stored.byte(at - address) } else { before.byte(at) }
+  } by {
+    byte_after_store(before.word(at / 8), at / 8 - address / 8, address % 8, width, stored, at % 8)
+  }
+}
+
+// `ahead` is how many words past the store's first one this is.
+spec fn word_after_store(kept: Word, ahead: Int, skip: Int, width: Width, stored: Word) -> Word {
+  require 0 <= skip < 8
+
+  if ahead == 0 {
+    blended(kept, mask_of(width) <<% (8 * skip), stored.raised(8 * skip))
+  } else if ahead == 1 and skip + width > 8 {
+    blended(kept, mask_of(width) >> (64 - 8 * skip), stored.lowered(64 - 8 * skip))
+  } else {
+    kept
+  }
+}
+
+proof fn byte_after_store(kept: Word, ahead: Int, skip: Int, width: Width, stored: Word, n: Int) {
+  require 0 <= skip < 8, 0 <= n < 8
+
+  spec place = 8 * ahead + n - skip
+  claim word_after_store(kept, ahead, skip, width, stored).byte(n)
+    == if 0 <= place < width { stored.byte(place) } else { kept.byte(n) }
+}
