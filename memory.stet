@@ -44,6 +44,32 @@ pub spec fn Memory.has_stored(
   }
 }
 
+// Whether this is `before`, but with `byte` all through a range.
+pub spec fn Memory.has_filled(self, before: Memory, address: Int, size: Int, byte: Word) -> Bool {
+  @size == before.size and every at in 0..@size {
+    @byte(at) == if address <= at < address + size { byte } else { before.byte(at) }
+  }
+}
+
+// Whether this is `before`, but with the bytes that it had in one range now also in another.
+pub spec fn Memory.has_copied(self, before: Memory, to: Int, from: Int, size: Int) -> Bool {
+  @size == before.size and every at in 0..@size {
+    @byte(at) == if to <= at < to + size { before.byte(from + at - to) } else { before.byte(at) }
+  }
+}
+
+// Whether this is `before`, but with `unset` as the shadow of each byte of a range.
+pub spec fn Memory.has_marked(self, before: Memory, address: Int, size: Int, unset: u64) -> Bool {
+  @size == before.size and every at in 0..@size {
+    @byte(at)
+      == if address <= at < address + size {
+        Word { bits: before.byte(at).bits, unset }
+      } else {
+        before.byte(at)
+      }
+  }
+}
+
 // Whether `loaded` is the `width` bytes at the address, with known zeros above them.
 pub spec fn Memory.gives(self, address: Int, width: Int, loaded: Word) -> Bool {
   every n in 0..8 {
@@ -124,35 +150,111 @@ pub fn Memory.store(edit self, address: Size, width: Width, stored: Value) {
 // Makes whole words unset. They keep what they held, as real memory does.
 pub fn Memory.mark_unset(edit self, address: Size, size: Size, origin: Origin) {
   require address % 8 == 0, size % 8 == 0
+  claim @has_marked(old self, address, size, 0xff)
 
-  for_each_page(address / 8, size / 8, (page, from, to) => @mark(page, from, to, :unset(origin)))
+  var index = address / 8
+  end = index + size / 8
+  while index < end {
+    invariant address / 8 <= index <= end
+    invariant @has_marked(old self, address, 8 * index - address, 0xff)
+
+    (page, from, to) = first_run(index, end)
+    @mark(page, from, to, :unset(origin))
+    index += to - from
+  }
 }
 
 // Stores the low byte of `byte` at every address in a range.
 pub fn Memory.fill(edit self, address: Size, size: Size, byte: Value) {
-  pattern = value.apply(:multiply, byte.masked(0xff), Value.known(0x0101_0101_0101_0101))
+  claim @has_filled(old self, address, size, byte.word.byte(0))
+
+  pattern = repeated(byte)
   head = min(size, -address & 7)
   tail = (size - head) % 8
   if head > 0 { @store(address, head, pattern) }
-  if tail > 0 { @store(address + size - tail, tail, pattern) }
+  prove @has_filled(old self, address, head, byte.word.byte(0))
 
-  for_each_page((address + head) / 8, (size - head) / 8, (page, from, to) => {
-    if uniformity(pattern) is some(uniform) {
-      if @pages[page] == untouched { @touch(page) }
-      @contents[@pages[page]][from..to].fill(pattern.word.bits)
-      @mark(page, from, to, uniform)
-    } else {
-      for slot in from..to { @put(page * words_per_page + slot, all_bits, pattern) }
+  var index = (address + head) / 8
+  end = index + (size - head) / 8
+  while index < end {
+    invariant (address + head) / 8 <= index <= end
+    invariant @has_filled(old self, address, size - tail - 8 * (end - index), byte.word.byte(0))
+
+    (page, from, to) = first_run(index, end)
+    @fill_words(page, from, to, pattern)
+    index += to - from
+  }
+
+  if tail > 0 { @store(address + size - tail, tail, pattern) }
+}
+
+// A word that has the low byte of `byte` in each of its own.
+fn repeated(byte: Value) -> Value {
+  claim every n in 0..8 { result.word.byte(n) == byte.word.byte(0) }
+
+  one = byte.masked(0xff)
+  if one.word.unset == 0 { return Value.known(one.word.bits * 0x0101_0101_0101_0101) }
+  doubled(doubled(doubled(one, 1), 2), 4)
+}
+
+// Puts a copy of the low `width` bytes above them, where there's nothing but known zeros.
+fn doubled(low: Value, width: Width) -> Value {
+  proved require width <= 4 and low.word.highest() <= mask_of(width)
+  spec high = low.word.raised(8 * width)
+  claim result.word == Word { bits: low.word.bits | high.bits, unset: low.word.unset | high.unset }
+
+  proof parts_apart(low.word, high)
+  prove (low.word.highest() & high.highest()) == 0 by { cases width }
+  value.apply(:bit_or, low, low.shifted(:shift_left, 8 * width))
+}
+
+fn Memory.fill_words(edit self, page: Int, from: Int, to: Int, pattern: Value) {
+  proved require 0 <= page and 0 <= from <= to <= words_per_page
+  proved require every n in 0..8 { pattern.word.byte(n) == pattern.word.byte(0) }
+  spec first = page * words_per_page + from
+  claim @has_filled(old self, 8 * first, 8 * (to - from), pattern.word.byte(0)) by {
+    fills_bytes(old self, self, first, to - from, pattern.word)
+  }
+
+  if uniformity(pattern) is some(uniform) {
+    @fill_bits(page, from, to, pattern.word.bits)
+    @mark(page, from, to, uniform)
+  } else {
+    for slot in from..to {
+      invariant @has_filled_words(old self, first, slot - from, pattern.word)
+
+      proof parts_join(@word(page * words_per_page + slot), all_bits, pattern.word)
+      @put(page * words_per_page + slot, all_bits, pattern)
     }
-  })
+  }
+}
+
+inline fn Memory.fill_bits(edit self, page: Int, from: Int, to: Int, bits: u64) {
+  claim @size == old @size and identical(@shadow, old @shadow)
+  claim every p in 0..@pages.size {
+    every s in 0..words_per_page {
+      @held(p, s) == if p == page and from <= s < to { bits } else { (old self).held(p, s) }
+    }
+  }
+
+  if @pages[page] == untouched { @touch(page) }
+  @contents[@pages[page]][from..to].fill(bits)
 }
 
 // Copies bytes with their shadows and origins. The two ranges may overlap.
 pub fn Memory.copy_bytes(edit self, to: Size, from: Size, size: Size) {
+  proved require from + size <= @size
+  claim @has_copied(old self, to, from, size)
+
   is_backward = from < to < from + size
   var left = size
   while left > 0 {
     decreases left
+
+    spec done = if is_backward { left } else { 0 }
+
+    invariant 0 <= left <= size
+    invariant @has_copied(old self, to + done, from + done, size - left)
 
     // A piece is either part of one word of the destination, or whole words of one of its pages.
     room = if is_backward {
@@ -166,34 +268,69 @@ pub fn Memory.copy_bytes(edit self, to: Size, from: Size, size: Size) {
       if room % 8 != 0 { room % 8 } else if left < 8 { left } else { min(room, left & ~7) },
     )
     offset = if is_backward { left - piece } else { size - left }
+    spec before = self
     if piece < 8 {
       @copy_one(to + offset, from + offset, piece)
     } else {
       @copy_words(to + offset, from + offset, piece / 8, is_backward)
     }
 
+    prove @has_copied(before, to + offset, from + offset, piece)
+    proof copies_add_up(old self, before, self, to, from, size, size - left, piece, is_backward)
     left -= piece
   }
 }
 
 fn Memory.copy_words(edit self, to: Size, from: Size, count: Size, is_backward: Bool) {
-  (page, first) = split(to / 8)
+  proved require from + 8 * count <= @size and count > 0
+  proved require to % 8 == 0 and to % page_size + 8 * count <= page_size
+  proved require is_safe_order(to, from, 8 * count, is_backward)
+  claim @has_copied(old self, to, from, 8 * count)
+
   uniform = @page_uniformity(from / page_size)
-  is_uniform =
-    uniform is not none and uniform == @page_uniformity((from + 8 * count - 1) / page_size)
-  for step in 0..count {
-    n = if is_backward { count - 1 - step } else { step }
-    if is_uniform {
-      @put_bits(page, first + n, all_bits, @load_word(from + 8 * n, 8).bits)
-    } else {
-      @copy_one(to + 8 * n, from + 8 * n, 8)
-    }
+  if uniform is some(state) and uniform == @page_uniformity((from + 8 * count - 1) / page_size) {
+    (page, first) = split(to / 8)
+    @copy_bits(to, from, count, is_backward)
+    @mark(page, first, first + count, state)
+    return
   }
 
-  if is_uniform and uniform is some(state) { @mark(page, first, first + count, state) }
+  for step in 0..count {
+    spec done = if is_backward { 8 * (count - step) } else { 0 }
+
+    invariant @has_copied(old self, to + done, from + done, 8 * step)
+
+    n = if is_backward { count - 1 - step } else { step }
+    spec before = self
+    @copy_one(to + 8 * n, from + 8 * n, 8)
+    proof copies_add_up(old self, before, self, to, from, 8 * count, 8 * step, 8, is_backward)
+  }
+}
+
+// Copies what whole words hold, and leaves the shadow to the caller.
+inline fn Memory.copy_bits(edit self, to: Size, from: Size, count: Size, is_backward: Bool) {
+  proved require from + 8 * count <= @size
+  proved require to % 8 == 0 and to % page_size + 8 * count <= page_size
+  proved require is_safe_order(to, from, 8 * count, is_backward)
+  claim @has_copied_bits(old self, to, from, 8 * count)
+
+  (page, first) = split(to / 8)
+  for step in 0..count {
+    spec done = if is_backward { 8 * (count - step) } else { 0 }
+
+    invariant @has_copied_bits(old self, to + done, from + done, 8 * step)
+
+    n = if is_backward { count - 1 - step } else { step }
+    spec before = self
+    bits = @load_word(from + 8 * n, 8).bits
+    @put_bits(page, first + n, all_bits, bits)
+    proof puts_bits(before, self, to + 8 * n, from + 8 * n, before.loaded(from + 8 * n, 8))
+  }
 }
 
 inline fn Memory.copy_one(edit self, to: Size, from: Size, width: Width) {
+  claim @has_copied(old self, to, from, width)
+
   copied = @load_word(from, width)
   if copied.unset == 0 {
     @store_known(to, width, copied.bits)
@@ -212,11 +349,19 @@ fn uniformity(of: Value) -> Uniform? {
 }
 
 fn Memory.page_uniformity(self, page: Int) -> Uniform? {
+  claim if result is some(state) { @shadow.is_filled_with(page, unset_of(state)) }
+
   if @shadow.is_wholly_set(page) { return :set }
   if @shadow.is_wholly_unset(page) { :unset(try @blames.only_origin(page)) } else { none }
 }
 
 fn Memory.mark(edit self, page: Int, from: Int, to: Int, state: Uniform) {
+  spec first = page * words_per_page + from
+  claim @has_marked_words(old self, first, to - from, unset_of(state))
+  claim @has_marked(old self, 8 * first, 8 * (to - from), unset_of(state) & 0xff) by {
+    marks_bytes(old self, self, first, to - from, unset_of(state))
+  }
+
   match state {
     :set => {
       @shadow.fill(page, from, to, is_unset: false)
@@ -229,15 +374,10 @@ fn Memory.mark(edit self, page: Int, from: Int, to: Int, state: Uniform) {
   }
 }
 
-// Calls `visit` with each page that a run of words touches, and the slots that it covers there.
-fn for_each_page(first: Size, count: Size, visit: fn(Int, Int, Int)) {
-  var index = first
-  while index < first + count {
-    (page, from) = split(index)
-    to = min(words_per_page, from + first + count - index)
-    visit(page, from, to)
-    index += to - from
-  }
+// The first page that the words in `index..end` touch, and the slots that they cover there.
+inline fn first_run(index: Size, end: Size) -> (Int, Int, Int) {
+  (page, from) = split(index)
+  (page, from, min(words_per_page, from + end - index))
 }
 
 // The word that holds a byte, and the byte's lowest bit in it.

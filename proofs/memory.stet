@@ -49,6 +49,12 @@ proof fn parts_join(kept: Word, mask: u64, put: Word) {
   }
 }
 
+proof fn parts_apart(a: Word, b: Word) {
+  claim if (a.highest() & b.highest()) == 0 {
+    word.apply(:bit_or, a, b) == Word { bits: a.bits | b.bits, unset: a.unset | b.unset }
+  }
+}
+
 proof fn halves_join(low: Word, high: Word, skip: Int, width: Width) {
   require 0 <= skip < 8, skip + width > 8
 
@@ -139,4 +145,101 @@ proof fn byte_after_store(kept: Word, ahead: Int, skip: Int, width: Width, store
   spec place = 8 * ahead + n - skip
   claim word_after_store(kept, ahead, skip, width, stored).byte(n)
     == if 0 <= place < width { stored.byte(place) } else { kept.byte(n) }
+}
+
+spec fn unset_of(state: Uniform) -> u64 {
+  if state is :set { 0 } else { all_bits }
+}
+
+spec fn Memory.has_marked_words(self, before: Memory, first: Int, count: Int, unset: u64) -> Bool {
+  @size == before.size and every i in 0..@size / 8 {
+    @word(i)
+      == if first <= i < first + count {
+        Word { bits: before.word(i).bits, unset }
+      } else {
+        before.word(i)
+      }
+  }
+}
+
+proof fn marks_bytes(before: Memory, after: Memory, first: Int, count: Int, unset: u64) {
+  require after.has_marked_words(before, first, count, unset), unset == 0 or unset == all_bits
+
+  claim after.has_marked(before, 8 * first, 8 * count, unset & 0xff)
+}
+
+spec fn Memory.has_filled_words(
+  self,
+  before: Memory,
+  first: Int,
+  count: Int,
+  pattern: Word,
+) -> Bool {
+  @size == before.size and every i in 0..@size / 8 {
+    @word(i) == if first <= i < first + count { pattern } else { before.word(i) }
+  }
+}
+
+proof fn fills_bytes(before: Memory, after: Memory, first: Int, count: Int, pattern: Word) {
+  require after.has_filled_words(before, first, count, pattern)
+  require every n in 0..8 { pattern.byte(n) == pattern.byte(0) }
+
+  claim after.has_filled(before, 8 * first, 8 * count, pattern.byte(0))
+}
+
+// Whether copying in this direction reads each byte before it's overwritten.
+spec fn is_safe_order(to: Int, from: Int, size: Int, is_backward: Bool) -> Bool {
+  if is_backward { from < to } else { not (from < to < from + size) }
+}
+
+// One more piece of a copy, of which `done` bytes were copied before.
+proof fn copies_add_up(
+  start: Memory,
+  before: Memory,
+  after: Memory,
+  to: Int,
+  from: Int,
+  size: Int,
+  done: Int,
+  piece: Int,
+  is_backward: Bool,
+) {
+  require 0 <= from, from + size <= start.size, 0 <= done, 0 <= piece, done + piece <= size
+  require is_safe_order(to, from, size, is_backward)
+  require if is_backward {
+    before.has_copied(start, to + size - done, from + size - done, done)
+      and after.has_copied(before, to + size - done - piece, from + size - done - piece, piece)
+  } else {
+    before.has_copied(start, to, from, done)
+      and after.has_copied(before, to + done, from + done, piece)
+  }
+
+  spec offset = if is_backward { size - done - piece } else { 0 }
+  claim after.has_copied(start, to + offset, from + offset, done + piece)
+}
+
+spec fn Memory.has_copied_bits(self, before: Memory, to: Int, from: Int, size: Int) -> Bool {
+  @size == before.size and every at in 0..@size {
+    @byte(at).unset == before.byte(at).unset
+      and @byte(at).bits
+        == if to <= at < to + size {
+          before.byte(from + at - to).bits
+        } else {
+          before.byte(at).bits
+        }
+  }
+}
+
+proof fn puts_bits(before: Memory, after: Memory, to: Int, from: Int, loaded: Word) {
+  require before.gives(from, 8, loaded), to % 8 == 0, after.size == before.size
+  require every i in 0..after.size / 8 {
+    after.word(i)
+      == if i == to / 8 {
+        Word { bits: loaded.bits, unset: before.word(i).unset }
+      } else {
+        before.word(i)
+      }
+  }
+
+  claim after.has_copied_bits(before, to, from, 8)
 }
