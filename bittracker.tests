@@ -64,6 +64,11 @@ test "bits that can't matter are quiet" {
   expect warnings("copy r1, r2, 0 / write r1, 0") == []
 }
 
+test "a register that's compared with itself is quiet" {
+  expect warnings("{each("eq", "lt", "ltu")} r2, r1, r1 / print r2") == []
+  expect warnings("{each("beq", "bne", "blt", "bge", "bltu", "bgeu")} r1, r1, end / end:") == []
+}
+
 test "reused memory is unset again, and is blamed on its new owner" {
   expect warnings("alloc r1, 8 / store8 [r1], 7 / free r1 / alloc r1, 8 / write r1, 1")
     == ["output 5: block 4"]

@@ -1,4 +1,5 @@
 // The machine's instruction set. README.md says what each instruction does.
+import ./word { Operation }
 
 // An operand is a slot: one of the registers, the stack pointer, or a constant of the program.
 // Reading all three alike means that no instruction needs a second form for constants.
@@ -59,4 +60,78 @@ pub table Code | mnemonic: Str | operands: List<Operand> {
   output       | "out"         | [:value]
   print        | "print"       | [:value]
   write        | "write"       | [:value, :value]
+}
+
+// What kind of thing an instruction does, for claims. A branch is taken if its comparison's answer
+// is the Bool, and a load or a store has a width.
+pub spec type Action =
+  | move
+  | calculate(Operation)
+  | branch(Operation, Bool)
+  | jump
+  | call
+  | return_back
+  | halt
+  | load(Int)
+  | store(Int)
+  | copy_bytes
+  | fill
+  | enter
+  | allocate
+  | free
+  | input
+  | output
+  | print
+  | write
+
+pub spec fn Instruction.action(self) -> Action {
+  match @code {
+    :move => :move
+    :bit_and => :calculate(:bit_and)
+    :bit_or => :calculate(:bit_or)
+    :bit_xor => :calculate(:bit_xor)
+    :add => :calculate(:add)
+    :subtract => :calculate(:subtract)
+    :multiply => :calculate(:multiply)
+    :divide => :calculate(:divide)
+    :remainder => :calculate(:remainder)
+    :shift_left => :calculate(:shift_left)
+    :shift_right => :calculate(:shift_right)
+    :shift_signed => :calculate(:shift_signed)
+    :equal => :calculate(:equal)
+    :less => :calculate(:less)
+    :below => :calculate(:below)
+    :if_equal => :branch(:equal, true)
+    :if_not_equal => :branch(:equal, false)
+    :if_less => :branch(:less, true)
+    :if_not_less => :branch(:less, false)
+    :if_below => :branch(:below, true)
+    :if_not_below => :branch(:below, false)
+    :jump => :jump
+    :call => :call
+    :return_back => :return_back
+    :halt => :halt
+    :load1 => :load(1)
+    :load2 => :load(2)
+    :load4 => :load(4)
+    :load8 => :load(8)
+    :store1 => :store(1)
+    :store2 => :store(2)
+    :store4 => :store(4)
+    :store8 => :store(8)
+    :copy_bytes => :copy_bytes
+    :fill => :fill
+    :enter => :enter
+    :allocate => :allocate
+    :free => :free
+    :input => :input
+    :output => :output
+    :print => :print
+    :write => :write
+  }
+}
+
+// Whether its first operand is a slot that it writes.
+pub spec fn Instruction.has_destination(self) -> Bool {
+  @action() is :move | :calculate(_) | :load(_) | :allocate | :input
 }

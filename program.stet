@@ -1,5 +1,6 @@
 // Assembles text into a program, and remembers where each instruction was written.
 import ./instruction { Code, Instruction, Operand, first_constant, register_count, stack_pointer }
+import ./word { compute }
 
 // Where an instruction was written. `routine` is the last label before it that has no dot.
 pub data Place { line: Int, text: Text, routine: Text? }
@@ -9,6 +10,12 @@ pub type Program {
   internal readonly instructions: List<Instruction>,
   internal readonly places: List<Place>,
   internal readonly constants: List<u64>,
+}
+  // So nothing overwrites a constant, and the stack pointer is never unset.
+  claim every each in @instructions { writes_only_registers(each) }
+
+spec fn writes_only_registers(given: Instruction) -> Bool {
+  if given.has_destination() { given.a < register_count }
 }
 
 pub type Mistake =
@@ -52,6 +59,8 @@ pub fn assemble(source: Str) -> Program fails SyntaxError {
 }
 
 type Assembler { labels: Map<Text, Int> = Map(), slots: Map<u64, u32> = Map() }
+  // A constant's slot follows from its place in the program's list of them.
+  claim every at, entry in @slots.entry_list() { entry.value == first_constant + at }
 
 // The first pass. Returns the lines that have an instruction, without labels or comments.
 fn Assembler.find_labels(edit self, source: Str) -> List<Place> {
@@ -120,6 +129,8 @@ fn Place.error(self, text: Str, mistake: Mistake) -> SyntaxError {
 }
 
 fn Assembler.translate(edit self, place: Place) -> Instruction {
+  claim if succeeds { writes_only_registers(result) }
+
   (mnemonic, rest) = place.text.cut(' ')
   code = Code.all.first_where(each => each.mnemonic == mnemonic)
     else fail place.error(mnemonic, :unknown_instruction)
@@ -130,12 +141,25 @@ fn Assembler.translate(edit self, place: Place) -> Instruction {
   }
 
   var fields = List<u32>()
-  for at, operand in code.operands { fields.append(@operand(operand, written[at].trim(), place)) }
+  for at, operand in code.operands {
+    invariant if at == 0 {
+      fields.is_empty()
+    } else if code.operands[0] is :register {
+      fields.size > 0 and fields[0] < register_count
+    } else {
+      true
+    }
+
+    fields.append(@operand(operand, written[at].trim(), place))
+  }
+
   fields.grow_to(3, 0)
   @without_twins(Instruction { code, a: fields[0], b: fields[1], c: fields[2] })
 }
 
 fn Assembler.operand(edit self, operand: Operand, text: Str, place: Place) -> List<u32> {
+  claim if succeeds and operand is :register { result.size == 1 and result[0] < register_count }
+
   match operand {
     :register => {
       if register_slot(text) is some(slot) and slot != stack_pointer { return [slot] }
@@ -169,6 +193,9 @@ fn Assembler.label(self, text: Str, place: Place) -> u32 {
 }
 
 fn Assembler.constant(edit self, number: u64) -> u32 {
+  claim @slots.keys().get(result - first_constant) == number
+  claim (old @slots).keys().is_prefix_of(@slots.keys())
+
   next = u32(first_constant + @slots.size)
   @slots.get_or_insert(number, next)
 }
@@ -177,6 +204,13 @@ fn Assembler.constant(edit self, number: u64) -> u32 {
 // register: `xor r1, r1, r1` is zero whatever r1 held. So those are rewritten to say what they
 // mean.
 fn Assembler.without_twins(edit self, given: Instruction) -> Instruction {
+  claim every held: List<u64> {
+    if holds_constants(held, @slots.keys()) { does_the_same(given, result, held) }
+  }
+
+  claim (old @slots).keys().is_prefix_of(@slots.keys())
+  claim if writes_only_registers(given) { writes_only_registers(result) }
+
   match given.code {
     :bit_xor | :subtract | :equal | :less | :below if given.b == given.c => Instruction {
       ..given,
@@ -188,4 +222,24 @@ fn Assembler.without_twins(edit self, given: Instruction) -> Instruction {
       if given.a == given.b => Instruction { ..given, a: @constant(0), b: @constant(0) }
     else => given
   }
+}
+
+// `held` is the number in each slot.
+spec fn holds_constants(held: [u64], constants: [u64]) -> Bool {
+  every at, number in constants { held.get(first_constant + at) == number }
+}
+
+spec fn does_the_same(one: Instruction, other: Instruction, held: [u64]) -> Bool {
+  match (one.action(), other.action()) {
+    (:calculate(first), :calculate(second)) => one.a == other.a
+      and answer(first, one.b, one.c, held) == answer(second, other.b, other.c, held)
+    (:branch(first, _), _) => one.code == other.code
+      and one.c == other.c
+      and answer(first, one.a, one.b, held) == answer(first, other.a, other.b, held)
+    else => one == other
+  }
+}
+
+spec fn answer(operation: word.Operation, left: u32, right: u32, held: [u64]) -> u64 {
+  compute(operation, held.get(left) else 0, held.get(right) else 0)
 }
