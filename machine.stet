@@ -1,5 +1,5 @@
 // The machine: runs a program, and warns when an unset bit reaches a branch, an address or output.
-part sprint
+part meaning, sprint
 
 import ./allocator { Allocator }
 import ./instruction { Instruction, register_count, stack_pointer }
@@ -113,6 +113,8 @@ fn Machine.step(edit self) {
 
 // An instruction that fails has given its warnings, and changed nothing else.
 fn Machine.execute(edit self, current: Instruction) fails Problem {
+  claim @has_run(old self, current, fails)
+
   Instruction { code, a, b, c } = current
   match code {
     :move => @put(a, @get(b))
@@ -180,6 +182,8 @@ fn Machine.execute(edit self, current: Instruction) fails Problem {
 }
 
 fn Machine.get(self, slot: u32) -> Value {
+  claim result.word == @state().get(slot)
+
   held = @slots[slot]
   if held.unset == 0 { Value.known(held.bits) } else { Value { word: held, blame: @blames[slot] } }
 }
@@ -190,16 +194,23 @@ fn Machine.put(edit self, register: u32, take result: Value) {
 }
 
 fn Machine.calculate(edit self, operation: Operation, current: Instruction) {
+  proved require current.action() == :calculate(operation)
+  claim @has_run(old self, current, false)
+
   @put(current.a, value.apply(operation, @get(current.b), @get(current.c)))
 }
 
 // Gives up a value's shadow to make a decision with it, and warns if any of it is unset.
 fn Machine.use(edit self, use: Use, used: Value) -> u64 {
+  claim result == used.word.bits and @has_warned(old self, use_of(use, used.word.unset))
+
   if used.word.unset != 0 { @warn(use, used.shares().map(share => share.origin)) }
   used.word.bits
 }
 
 fn Machine.warn(edit self, use: Use, origins: [Origin]) {
+  claim @has_warned(old self, [use])
+
   sources = origins.map(origin => report.source_of(@program, origin))
   @warnings.push_back(Warning { use, site: @site(), sources })
 }
@@ -263,16 +274,28 @@ fn Machine.reservation(self, address: Size, size: u64) -> Reservation {
 }
 
 fn Machine.load(edit self, current: Instruction, width: Width) fails Problem {
+  proved require current.action() == :load(width)
+  claim @has_run(old self, current, fails)
+
   address = @address(current.b, current.c, width)
   @put(current.a, @memory.load(address, width))
 }
 
 fn Machine.store(edit self, current: Instruction, width: Width) fails Problem {
+  proved require current.action() == :store(width)
+  claim @has_run(old self, current, fails)
+
   address = @address(current.a, current.b, width)
   @memory.store(address, width, @get(current.c))
 }
 
 fn Machine.address(edit self, base: u32, offset: u32, width: Width) -> Size fails Problem {
+  spec x = (old self).state().get(base)
+  spec y = (old self).state().get(offset)
+  claim @has_warned(old self, use_of(:address, x.unset | y.unset))
+  claim succeeds == @state().holds(x.bits +% y.bits, width)
+  claim if succeeds { result == x.bits +% y.bits }
+
   address = @use(:address, value.apply(:add, @get(base), @get(offset)))
   @inside_memory(address, u64(width))
 }
@@ -286,12 +309,20 @@ fn Machine.inside_memory(self, address: u64, size: u64) -> Size fails Problem {
 // Returns the size of an instruction's ranges, with one warning for all that's unset about where
 // they lie. If they're known to be empty, it doesn't matter where they start.
 fn Machine.range_size(edit self, starts: [u32], size: u32) -> u64 {
+  spec state = (old self).state()
+  spec has_unset_start = starts.any(slot => state.get(slot).unset != 0)
+  claim result == state.get(size).bits
+  claim @has_warned(old self, use_of_range(u64(has_unset_start), state.get(size)))
+
   if @slots[size] == Word { bits: 0 } { return 0 }
 
-  var origins = List<Origin>()
-  for slot in starts { @add_origins(slot, edit origins) }
-  @add_origins(size, edit origins)
-  if not origins.is_empty() { @warn(:address, origins) }
+  if @slots[size].unset != 0 or starts.any(slot => @slots[slot].unset != 0) {
+    var origins = List<Origin>()
+    for slot in starts { @add_origins(slot, edit origins) }
+    @add_origins(size, edit origins)
+    @warn(:address, origins)
+  }
+
   @slots[size].bits
 }
 
@@ -304,15 +335,26 @@ fn Machine.range_start(self, slot: u32, size: u64) -> Size fails Problem {
 }
 
 fn Machine.write(edit self, address: Size, size: Size) {
-  var origins = Set<Origin>()
-  for at in address..address + size by 8 {
-    width = min(8, address + size - at)
+  claim @has_warned(old self, if @memory.has_unset(address, size) { [:output] } else { [] })
+  claim @output == old @output + @memory.contents_of(address, size)
+
+  var origins = Set<Origin>(), has_unset = false, done = 0
+  while done < size {
+    invariant 0 <= done <= size
+    invariant has_unset == @memory.has_unset(address, done)
+    invariant @output == old @output + @memory.contents_of(address, done)
+
+    (at, width) = (address + done, min(8, size - done))
     written = @memory.load_word(at, width)
     @output.extend(written.bits.le_bytes()[..width])
     if written.unset != 0 {
+      has_unset = true
       for share in @memory.load(at, width).shares() { _ = origins.add(share.origin) }
     }
+
+    proof memory.reading_more(@memory, address, done, width, written)
+    done += width
   }
 
-  if not origins.is_empty() { @warn(:output, origins.keys()) }
+  if has_unset { @warn(:output, origins.keys()) }
 }

@@ -30,6 +30,15 @@ pub type Memory {
 // The byte at an address, with its shadow.
 pub spec fn Memory.byte(self, address: Int) -> Word { @word(address / 8).byte(address % 8) }
 
+pub spec fn Memory.has_unset(self, address: Int, size: Int) -> Bool {
+  any at in address..address + size { @byte(at).unset != 0 }
+}
+
+// What a range really holds, garbage included.
+pub spec fn Memory.contents_of(self, address: Int, size: Int) -> List<u8> {
+  range_list(address, address + size).map(at => u8.wrap(@byte(at).bits))
+}
+
 // Whether this is `before`, but with the low `width` bytes of `stored` at the address.
 pub spec fn Memory.has_stored(
   self,

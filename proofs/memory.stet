@@ -243,3 +243,18 @@ proof fn puts_bits(before: Memory, after: Memory, to: Int, from: Int, loaded: Wo
 
   claim after.has_copied_bits(before, to, from, 8)
 }
+
+pub proof fn reading_more(memory: Memory, address: Int, done: Int, width: Width, loaded: Word) {
+  require done >= 0, memory.gives(address + done, width, loaded)
+
+  claim memory.has_unset(address, done + width)
+    == (memory.has_unset(address, done) or loaded.unset != 0)
+  claim memory.contents_of(address, done + width)
+    == memory.contents_of(address, done) + loaded.bits.le_bytes()[..width]
+
+  prove (loaded.unset != 0) == any n in 0..8 { loaded.byte(n).unset != 0 }
+  prove every n in 0..8 { loaded.bits.le_bytes()[n] == u8.wrap(loaded.byte(n).bits) }
+  prove every at in address + done..address + done + width {
+    memory.byte(at) == loaded.byte(at - address - done)
+  }
+}

@@ -1,0 +1,183 @@
+// What each instruction does and when it warns, as README.md and NOTES.md say. This is only for
+// claims, and `execute` is proved to follow it.
+part of machine
+
+// All that a program can see or change, apart from which blocks are in use. While an instruction is
+// running, `next` is the one after it.
+spec data State {
+  next: Int,
+  slots: List<Word>,
+  calls: List<Call>,
+  memory: Memory,
+  input: List<u8>,
+  output: List<u8>,
+  is_halted: Bool,
+}
+
+spec fn Machine.state(self) -> State {
+  State {
+    next: @next,
+    slots: @slots,
+    calls: @calls,
+    memory: @memory,
+    input: @input.items(),
+    output: @output,
+    is_halted: @is_halted,
+  }
+}
+
+// Whether this is what `before` turns into when it runs an instruction.
+spec fn Machine.has_run(self, before: Machine, given: Instruction, has_faulted: Bool) -> Bool {
+  opaque
+
+  state = before.state()
+  @has_warned(before, state.uses(given))
+    and state.faults(given, before.program.instructions.size) != some(not has_faulted)
+    and if has_faulted { identical(@state(), state) } else { state.leads_to(given, @state()) }
+}
+
+spec fn State.get(self, slot: Int) -> Word { @slots.get(slot) else Word { bits: 0 } }
+
+spec fn State.operands(self, given: Instruction) -> (Word, Word, Word) {
+  (@get(given.a), @get(given.b), @get(given.c))
+}
+
+spec fn State.sp(self) -> u64 { @get(stack_pointer).bits }
+
+// The warnings that an instruction gives, in order, even if it then faults.
+spec fn State.uses(self, given: Instruction) -> List<Use> {
+  (x, y, z) = @operands(given)
+  match given.action() {
+    :branch(comparison, _) => use_of(:branch, word.apply(comparison, x, y).unset)
+    :jump | :call => use_of(:branch, x.unset)
+    :load(_) => use_of(:address, y.unset | z.unset)
+    :store(_) => use_of(:address, x.unset | y.unset)
+    :copy_bytes => use_of_range(x.unset | y.unset, z)
+    :fill => use_of_range(x.unset, z)
+    :enter | :free => use_of(:address, x.unset)
+    :allocate => use_of(:address, y.unset)
+    :output => use_of(:output, x.unset & 0xff)
+    :print => use_of(:output, x.unset)
+    :write => use_of_range(x.unset, y)
+      + if @holds(x.bits, y.bits) and @memory.has_unset(x.bits, y.bits) { [:output] } else { [] }
+    :move | :calculate(_) | :return_back | :halt | :input => []
+  }
+}
+
+spec fn use_of(use: Use, unset: u64) -> List<Use> {
+  if unset == 0 { [] } else { [use] }
+}
+
+spec fn use_of_range(unset_in_starts: u64, size: Word) -> List<Use> {
+  if size == Word { bits: 0 } { [] } else { use_of(:address, unset_in_starts | size.unset) }
+}
+
+// Whether a range is inside memory. An empty one always is.
+spec fn State.holds(self, start: Int, size: Int) -> Bool {
+  size == 0 or start + size <= @memory.size
+}
+
+spec fn State.has_stack_for(self, size: Int) -> Bool { @sp() - size >= page_size }
+
+// Whether an instruction faults, in a program of `count` instructions. It's none if that's up to
+// the allocator.
+spec fn State.faults(self, given: Instruction, count: Int) -> Bool? {
+  (x, y, z) = @operands(given)
+  match given.action() {
+    :jump => x.bits >= count
+    :call => x.bits >= count or not @has_stack_for(call_size)
+    :return_back => @calls.is_empty()
+    :load(width) => not @holds(y.bits +% z.bits, width)
+    :store(width) => not @holds(x.bits +% y.bits, width)
+    :copy_bytes => not @holds(x.bits, z.bits) or not @holds(y.bits, z.bits)
+    :fill => not @holds(x.bits, z.bits)
+    :write => not @holds(x.bits, y.bits)
+    :enter => not @has_stack_for(x.bits)
+    :allocate | :free => none
+    :move | :calculate(_) | :branch(_, _) | :halt | :input | :output | :print => false
+  }
+}
+
+// Whether an instruction that doesn't fault can turn this state into `after`. Only the address of
+// a new block is left open.
+spec fn State.leads_to(self, given: Instruction, after: State) -> Bool {
+  (x, y, z) = @operands(given)
+  written = after.get(given.a)
+  stored = State { ..self, memory: after.memory }
+  match given.action() {
+    :move => identical(after, @with_slot(given.a, y))
+    :calculate(operation) => identical(after, @with_slot(given.a, word.apply(operation, y, z)))
+    :branch(comparison, answer) => {
+      is_taken = (word.compute(comparison, x.bits, y.bits) == 1) == answer
+      identical(after, State { ..self, next: if is_taken { given.c } else { @next } })
+    }
+    :jump => identical(after, State { ..self, next: x.bits })
+    :call => after.calls.last() is some(call)
+      and call.return_to == @next
+      and call.stack_pointer == @sp()
+      and identical(after, State {
+        ..@with_sp(@sp() -% call_size),
+        next: x.bits,
+        calls: @calls + [call],
+      })
+    :return_back => @calls.last() is some(call) and identical(after, State {
+      ..@with_sp(call.stack_pointer),
+      next: call.return_to,
+      calls: @calls[..@calls.size - 1],
+    })
+    :halt => identical(after, State { ..self, is_halted: true })
+    :load(width) => identical(after, @with_slot(given.a, written))
+      and @memory.gives(y.bits +% z.bits, width, written)
+    :store(width) =>
+      identical(after, stored) and after.memory.has_stored(@memory, x.bits +% y.bits, width, z)
+    :copy_bytes =>
+      identical(after, stored) and after.memory.has_copied(@memory, x.bits, y.bits, z.bits)
+    :fill =>
+      identical(after, stored) and after.memory.has_filled(@memory, x.bits, z.bits, y.byte(0))
+    :enter => after.sp() == @sp() - in_whole_words(x.bits)
+      and identical(after, stored.with_sp(after.sp()))
+      and after.memory.has_marked(@memory, after.sp(), in_whole_words(x.bits), 0xff)
+    :allocate => identical(after, stored.with_slot(given.a, Word { bits: written.bits }))
+      and after.memory.has_marked(@memory, written.bits, max(8, in_whole_words(y.bits)), 0xff)
+    :free => identical(after, self)
+    :input => if @input.first() is some(byte) {
+      identical(after, State { ..@with_slot(given.a, Word { bits: byte }), input: @input[1..] })
+    } else {
+      identical(after, @with_slot(given.a, Word { bits: word.all_bits }))
+    }
+    :output => identical(after, @with_output([u8.wrap(x.bits)]))
+    :print => identical(after, @with_output(signed_decimal(Int.wrap(x.bits)) + ['\n']))
+    :write => identical(after, @with_output(@memory.contents_of(x.bits, y.bits)))
+  }
+}
+
+spec fn State.with_slot(self, slot: Int, held: Word) -> State {
+  if 0 <= slot < @slots.size {
+    State { ..self, slots: @slots.with_item_at(slot, held) }
+  } else {
+    self
+  }
+}
+
+spec fn State.with_sp(self, bits: u64) -> State {
+  @with_slot(stack_pointer, Word { ..@get(stack_pointer), bits })
+}
+
+spec fn State.with_output(self, bytes: [u8]) -> State { State { ..self, output: @output + bytes } }
+
+spec fn in_whole_words(size: Int) -> Int { (size + 7) / 8 * 8 }
+
+// Whether this machine's warnings are those of `before`, and then one for each of the uses, which
+// names the instruction and the call that `before` was running.
+spec fn Machine.has_warned(self, before: Machine, uses: [Use]) -> Bool {
+  (earlier, all) = (before.warnings.items(), @warnings.items())
+  all.size == earlier.size + uses.size and all[..earlier.size] == earlier and every n, use in uses {
+    all[earlier.size + n].use == use and before.is_at(all[earlier.size + n].site)
+  }
+}
+
+spec fn Machine.is_at(self, site: Site) -> Bool {
+  @program.places.get(@next - 1) == site.place
+    and site.called_from
+      == if @calls.last() is some(call) { @program.places.get(call.return_to - 1) } else { none }
+}
