@@ -1,5 +1,5 @@
 // The machine: runs a program, and warns when an unset bit reaches a branch, an address or output.
-part meaning, sprint
+part meaning, sprint, proofs/machine
 
 import ./allocator { Allocator }
 import ./instruction { Instruction, register_count, stack_pointer }

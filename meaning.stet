@@ -1,5 +1,5 @@
 // What each instruction does and when it warns, as README.md and NOTES.md say. This is only for
-// claims, and `execute` is proved to follow it.
+// claims, and both `step` and the inner loop are proved to follow it.
 part of machine
 
 // All that a program can see or change, apart from which blocks are in use. While an instruction is
@@ -12,6 +12,7 @@ spec data State {
   input: List<u8>,
   output: List<u8>,
   is_halted: Bool,
+  has_faulted: Bool,
 }
 
 spec fn Machine.state(self) -> State {
@@ -23,7 +24,56 @@ spec fn Machine.state(self) -> State {
     input: @input.items(),
     output: @output,
     is_halted: @is_halted,
+    has_faulted: @fault is not none,
   }
+}
+
+// Whether `count` instructions can take the program from one state to another, and warn of `uses`.
+spec fn reaches(program: Program, from: State, to: State, count: Int, uses: [Use]) -> Bool {
+  opaque
+
+  any trace: Trace { trace.shows(program, from, to, count, uses) }
+}
+
+// The states that a run passes through.
+spec data Trace { states: List<State> }
+
+spec fn Trace.shows(
+  self,
+  program: Program,
+  from: State,
+  to: State,
+  count: Int,
+  uses: [Use],
+) -> Bool {
+  opaque
+
+  count >= 0
+    and @states.size == count + 1
+    and identical(@states[0], from)
+    and identical(@states[count], to)
+    and (every n in 0..count { @states[n].steps_to(program, @states[n + 1]) })
+    and uses == @states[..count].flat_map(state => state.next_uses(program))
+}
+
+spec fn State.next_uses(self, program: Program) -> List<Use> {
+  if program.instructions.get(@next) is some(given) { @uses(given) } else { [] }
+}
+
+// An instruction that faults changes nothing else.
+spec fn State.steps_to(self, program: Program, after: State) -> Bool {
+  opaque
+
+  given = program.instructions.get(@next) else return false
+  running = State { ..self, next: @next + 1 }
+  not @is_halted
+    and not @has_faulted
+    and @faults(given, program.instructions.size) != some(not after.has_faulted)
+    and if after.has_faulted {
+      identical(after, State { ..running, has_faulted: true })
+    } else {
+      running.leads_to(given, after)
+    }
 }
 
 // Whether this is what `before` turns into when it runs an instruction.

@@ -4,10 +4,24 @@ part of machine
 
 // Runs until `steps` reaches the limit, or it comes to an instruction that it doesn't handle.
 fn Machine.sprint(edit self, limit: Int) {
+  proved require not @is_halted and @fault is none and @steps <= limit
+
+  // It runs each instruction just as `step` would, and none that should warn.
+  claim reaches(@program, (old self).state(), @state(), @steps - old @steps, [])
+  claim old @steps <= @steps <= limit
+
+  spec start = @state()
+  proof no_steps(@program, start)
   instructions = @program.instructions[..]
   edit slots = @slots[..]
   var next = @next, steps = @steps
   while steps < limit {
+    spec before = State { ..start, next, slots, calls: @calls, memory: @memory }
+
+    invariant old @steps <= steps <= limit
+    invariant reaches(@program, start, before, steps - old @steps, [])
+
+    spec was = State { ..start, next, slots, calls: @calls, memory: @memory }
     current = instructions[next]
     var after = next + 1
     match current.code {
@@ -55,6 +69,12 @@ fn Machine.sprint(edit self, limit: Int) {
         | :write => break
     }
 
+    spec now = State { ..start, next: after, slots, calls: @calls, memory: @memory }
+    prove was.uses(current).is_empty()
+    prove was.faults(current, instructions.size) == false
+    prove State { ..was, next: next + 1 }.leads_to(current, now)
+    prove was.steps_to(@program, now)
+    proof one_more_step(@program, start, was, now, steps - old @steps, [])
     next = after
     steps += 1
   }
@@ -68,12 +88,14 @@ fn Machine.sprint(edit self, limit: Int) {
 inline fn calculate_set(operation: Operation, current: Instruction, edit slots: [Word]) -> Bool {
   (x, y) = (slots[current.b], slots[current.c])
   if (x.unset | y.unset) != 0 { return false }
+  proof word.set_operands_stay_set(operation, x, y)
   slots[current.a] = Word { bits: word.compute(operation, x.bits, y.bits) }
   true
 }
 
 inline fn compare_set(operation: Operation, current: Instruction, slots: [Word]) -> Bool? {
   (x, y) = (slots[current.a], slots[current.b])
+  proof word.set_operands_stay_set(operation, x, y)
   if (x.unset | y.unset) != 0 { none } else { word.compute(operation, x.bits, y.bits) == 1 }
 }
 

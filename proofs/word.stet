@@ -234,3 +234,11 @@ proof fn remainder_covers(a: Word, b: Word, x: u64, y: u64) {
     shared_top_bits(0, greatest, compute(:remainder, a.bits, b.bits), compute(:remainder, x, y))
   }
 }
+
+pub proof fn set_operands_stay_set(operation: Operation, a: Word, b: Word) {
+  claim if (a.unset | b.unset) == 0 {
+    apply(operation, a, b) == Word { bits: compute(operation, a.bits, b.bits) }
+  } by {
+    cases operation
+  }
+}
