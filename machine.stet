@@ -41,8 +41,9 @@ pub type Machine {
   calls: List<Call> = [],
   input: Deque<u8>,
   pub readonly output: List<u8> = [],
-  pub readonly steps: Int = 0,         // How many instructions have run.
-  warnings: Deque<Warning> = Deque(),  // Those that the caller hasn't been given yet.
+  pub readonly steps: Int = 0,                  // How many instructions have run.
+  warnings: Deque<Warning> = Deque(),           // Those that the caller hasn't been given yet.
+  told: ProofOnly<List<Use>> = proof_only([]),  // What the others were about.
   is_halted: Bool = false,
   fault: Fault? = none,
 }
@@ -75,14 +76,36 @@ pub fn Machine.new(take program: Program, options: Options = Options {}) -> Mach
 // fails with it again.
 pub fn Machine.run<E>(edit self, warn: fn(Warning) fails E, max_steps: Size = 1 << 56) -> Status
     fails E | Fault {
+  // The program has done what meaning.stet says, and its warnings have been given or are waiting.
+  claim @follows(old self)
+  claim if succeeds {
+    @warnings.is_empty()
+      and @fault is none
+      and if result is :halted { @is_halted } else { @steps == old @steps + max_steps }
+  }
+
   limit = @steps + max_steps
+  proof no_steps(@program, @state())
   loop {
-    while @warnings.pop_front() is some(warning) { warn(warning) }
+    invariant @follows(old self) and @steps <= limit
+
+    spec arrived = self
+    while @warnings.pop_front() is some(warning) {
+      invariant @reported() == arrived.reported()
+
+      @told = proof_only(@told + [warning.use])
+      warn(warning)
+    }
+
     if @fault is some(fault) { fail fault }
     if @is_halted { return :halted }
+    spec before = self
     @sprint(limit)
+    proof runs_add_up(old self, before, self, [])
     if @steps == limit { return :paused }
+    spec stopped = self
     @step()
+    proof runs_add_up(old self, stopped, self, stopped.state().next_uses(@program))
   }
 }
 
@@ -105,6 +128,17 @@ pub fn Machine.byte_at(self, address: Int) -> Word? {
 pub fn Machine.mixed_page_count(self) -> Int { @memory.mixed_page_count() }
 
 fn Machine.step(edit self) {
+  proved require not @is_halted and @fault is none
+  spec uses = (old self).state().next_uses(old @program)
+  claim reaches(@program, (old self).state(), @state(), 1, uses) by {
+    no_steps(@program, (old self).state())
+    prove (old self).state().steps_to(@program, @state())
+    one_more_step(@program, (old self).state(), (old self).state(), @state(), 0, [])
+  }
+
+  claim @steps == old @steps + 1
+  claim @reported() == (old self).reported() + uses
+
   current = @program.instructions[@next]
   @next += 1
   @steps += 1

@@ -28,6 +28,24 @@ spec fn Machine.state(self) -> State {
   }
 }
 
+// Whether this is what `start` turns into as it runs, with a warning for each use on the way.
+spec fn Machine.follows(self, start: Machine) -> Bool {
+  identical(@program, start.program)
+    and start.reported().is_prefix_of(@reported())
+    and reaches(
+      @program,
+      start.state(),
+      @state(),
+      @steps - start.steps,
+      @reported()[start.reported().size..],
+    )
+}
+
+// The uses that the caller has been told of, and then those that are waiting.
+spec fn Machine.reported(self) -> List<Use> {
+  @told + @warnings.items().map(warning => warning.use)
+}
+
 // Whether `count` instructions can take the program from one state to another, and warn of `uses`.
 spec fn reaches(program: Program, from: State, to: State, count: Int, uses: [Use]) -> Bool {
   opaque
