@@ -1,8 +1,8 @@
 // The machine: runs a program, and warns when an unset bit reaches a branch, an address or output.
-part meaning, sprint, proofs/machine
+part meaning, sprint, proofs/machine, proofs/garbage
 
 import ./allocator { Allocator }
-import ./instruction { Instruction, register_count, stack_pointer }
+import ./instruction { Instruction, first_constant, register_count, stack_pointer }
 import ./memory { Memory, Width, page_size }
 import ./program { Program }
 import ./report { Fault, Problem, Site, Use, Warning }
@@ -50,11 +50,13 @@ pub type Machine {
 
 // Every register and every byte of memory starts out unset.
 pub fn Machine.new(take program: Program, options: Options = Options {}) -> Machine {
+  claim result.is_fresh(program, options)
+
   stack_top = page_size + options.stack_size.round_up(page_size)
   size = stack_top + options.heap_size.round_up(page_size)
   var slots = List.filled(register_count, Word { bits: options.garbage, unset: word.all_bits })
   slots.push(Word { bits: u64(stack_top) })
-  for bits in program.constants { slots.push(Word { bits }) }
+  slots.append(program.constants.map(bits => Word { bits }))
 
   var blames = [Blame.one(:unreserved); register_count]
   for number, edit blame in blames { blame = :one(:register(u8(number))) }
@@ -77,11 +79,10 @@ pub fn Machine.new(take program: Program, options: Options = Options {}) -> Mach
 pub fn Machine.run<E>(edit self, warn: fn(Warning) fails E, max_steps: Size = 1 << 56) -> Status
     fails E | Fault {
   // The program has done what meaning.stet says, and its warnings have been given or are waiting.
-  claim @follows(old self)
+  claim @follows(old self) and @steps <= old @steps + max_steps
+  claim if succeeds { @warnings.is_empty() and @fault is none }
   claim if succeeds {
-    @warnings.is_empty()
-      and @fault is none
-      and if result is :halted { @is_halted } else { @steps == old @steps + max_steps }
+    if result is :halted { @is_halted } else { not @is_halted and @steps == old @steps + max_steps }
   }
 
   limit = @steps + max_steps

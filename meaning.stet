@@ -2,13 +2,14 @@
 // claims, and both `step` and the inner loop are proved to follow it.
 part of machine
 
-// All that a program can see or change, apart from which blocks are in use. While an instruction is
-// running, `next` is the one after it.
+// All that a program can see or change. While an instruction is running, `next` is the one after
+// it.
 spec data State {
   next: Int,
   slots: List<Word>,
   calls: List<Call>,
   memory: Memory,
+  heap: Allocator,
   input: List<u8>,
   output: List<u8>,
   is_halted: Bool,
@@ -21,11 +22,35 @@ spec fn Machine.state(self) -> State {
     slots: @slots,
     calls: @calls,
     memory: @memory,
+    heap: @heap,
     input: @input.items(),
     output: @output,
     is_halted: @is_halted,
     has_faulted: @fault is not none,
   }
+}
+
+// Whether this machine is ready to start, with every register and byte unset, and each constant in
+// the slot that the assembler gave it.
+spec fn Machine.is_fresh(self, program: Program, options: Options) -> Bool {
+  stack_top = page_size + options.stack_size.round_up(page_size)
+  size = stack_top + options.heap_size.round_up(page_size)
+  identical(@program, program)
+    and @next == 0
+    and @steps == 0
+    and not @is_halted
+    and @fault is none
+    and @calls.is_empty()
+    and @output.is_empty()
+    and @reported().is_empty()
+    and @input.items() == options.input
+    and identical(@heap, Allocator.new(stack_top, size))
+    and @slots.size == first_constant + program.constants.size
+    and (every number in 0..register_count { @slots[number].unset == word.all_bits })
+    and @slots[stack_pointer] == Word { bits: u64(stack_top) }
+    and (every at, bits in program.constants { @slots[first_constant + at] == Word { bits } })
+    and @memory.size == size
+    and every at in 0..size { @memory.byte(at).unset == 0xff }
 }
 
 // Whether this is what `start` turns into as it runs, with a warning for each use on the way.
@@ -41,8 +66,11 @@ spec fn Machine.follows(self, start: Machine) -> Bool {
     )
 }
 
+// Whether the program has faulted, and the caller has been given all of its warnings.
+pub spec fn Machine.has_crashed(self) -> Bool { @fault is not none and @warnings.is_empty() }
+
 // The uses that the caller has been told of, and then those that are waiting.
-spec fn Machine.reported(self) -> List<Use> {
+pub spec fn Machine.reported(self) -> List<Use> {
   @told + @warnings.items().map(warning => warning.use)
 }
 
@@ -86,7 +114,7 @@ spec fn State.steps_to(self, program: Program, after: State) -> Bool {
   running = State { ..self, next: @next + 1 }
   not @is_halted
     and not @has_faulted
-    and @faults(given, program.instructions.size) != some(not after.has_faulted)
+    and @faults(given, program.instructions.size) == after.has_faulted
     and if after.has_faulted {
       identical(after, State { ..running, has_faulted: true })
     } else {
@@ -100,7 +128,7 @@ spec fn Machine.has_run(self, before: Machine, given: Instruction, has_faulted: 
 
   state = before.state()
   @has_warned(before, state.uses(given))
-    and state.faults(given, before.program.instructions.size) != some(not has_faulted)
+    and state.faults(given, before.program.instructions.size) == has_faulted
     and if has_faulted { identical(@state(), state) } else { state.leads_to(given, @state()) }
 }
 
@@ -147,9 +175,8 @@ spec fn State.holds(self, start: Int, size: Int) -> Bool {
 
 spec fn State.has_stack_for(self, size: Int) -> Bool { @sp() - size >= page_size }
 
-// Whether an instruction faults, in a program of `count` instructions. It's none if that's up to
-// the allocator.
-spec fn State.faults(self, given: Instruction, count: Int) -> Bool? {
+// Whether an instruction faults, in a program of `count` instructions.
+spec fn State.faults(self, given: Instruction, count: Int) -> Bool {
   (x, y, z) = @operands(given)
   match given.action() {
     :jump => x.bits >= count
@@ -161,13 +188,13 @@ spec fn State.faults(self, given: Instruction, count: Int) -> Bool? {
     :fill => not @holds(x.bits, z.bits)
     :write => not @holds(x.bits, y.bits)
     :enter => not @has_stack_for(x.bits)
-    :allocate | :free => none
+    :allocate => @allocation(y.bits) is none
+    :free => @freeing(x.bits) is none
     :move | :calculate(_) | :branch(_, _) | :halt | :input | :output | :print => false
   }
 }
 
-// Whether an instruction that doesn't fault can turn this state into `after`. Only the address of
-// a new block is left open.
+// Whether an instruction that doesn't fault can turn this state into `after`.
 spec fn State.leads_to(self, given: Instruction, after: State) -> Bool {
   (x, y, z) = @operands(given)
   written = after.get(given.a)
@@ -205,9 +232,10 @@ spec fn State.leads_to(self, given: Instruction, after: State) -> Bool {
     :enter => after.sp() == @sp() - in_whole_words(x.bits)
       and identical(after, stored.with_sp(after.sp()))
       and after.memory.has_marked(@memory, after.sp(), in_whole_words(x.bits), 0xff)
-    :allocate => identical(after, stored.with_slot(given.a, Word { bits: written.bits }))
-      and after.memory.has_marked(@memory, written.bits, max(8, in_whole_words(y.bits)), 0xff)
-    :free => identical(after, self)
+    :allocate => @allocation(y.bits) is some((heap, address))
+      and identical(after, State { ..stored.with_slot(given.a, Word { bits: u64(address) }), heap })
+      and after.memory.has_marked(@memory, address, max(8, in_whole_words(y.bits)), 0xff)
+    :free => @freeing(x.bits) is some(heap) and identical(after, State { ..self, heap })
     :input => if @input.first() is some(byte) {
       identical(after, State { ..@with_slot(given.a, Word { bits: byte }), input: @input[1..] })
     } else {
@@ -217,6 +245,19 @@ spec fn State.leads_to(self, given: Instruction, after: State) -> Bool {
     :print => identical(after, @with_output(signed_decimal(Int.wrap(x.bits)) + ['\n']))
     :write => identical(after, @with_output(@memory.contents_of(x.bits, y.bits)))
   }
+}
+
+// Where a block goes is up to the allocator, which is only asked about sizes and addresses.
+spec fn State.allocation(self, size: u64) -> (Allocator, Size)? {
+  if size > @memory.size { return none }
+  (heap, address) = try @heap.after_allocating(Int(size))
+  (heap, try address)
+}
+
+spec fn State.freeing(self, address: u64) -> Allocator? {
+  if address >= @memory.size { return none }
+  (heap, is_freed) = try @heap.after_freeing(Int(address))
+  if is_freed { heap } else { none }
 }
 
 spec fn State.with_slot(self, slot: Int, held: Word) -> State {
