@@ -41,9 +41,9 @@ pub type Machine {
   calls: List<Call> = [],
   input: Deque<u8>,
   pub readonly output: List<u8> = [],
-  pub readonly steps: Int = 0,                  // How many instructions have run.
-  warnings: Deque<Warning> = Deque(),           // Those that the caller hasn't been given yet.
-  told: ProofOnly<List<Use>> = proof_only([]),  // What the others were about.
+  pub readonly steps: Int = 0,  // How many instructions have run.
+  warnings: Deque<Warning> = Deque(),  // Those that the caller hasn't been given yet.
+  internal readonly told: ProofOnly<List<Use>> = proof_only([]),  // What the others were about.
   is_halted: Bool = false,
   fault: Fault? = none,
 }

@@ -54,7 +54,7 @@ spec fn Machine.is_fresh(self, program: Program, options: Options) -> Bool {
 }
 
 // Whether this is what `start` turns into as it runs, with a warning for each use on the way.
-spec fn Machine.follows(self, start: Machine) -> Bool {
+pub spec fn Machine.follows(self, start: Machine) -> Bool {
   identical(@program, start.program)
     and start.reported().is_prefix_of(@reported())
     and reaches(

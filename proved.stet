@@ -1,6 +1,7 @@
 // Laws of a whole run, and of the shadow rules. This file is only here for its proofs.
-import ./machine { Machine, Options }
+import ./machine { Machine, Options, Status }
 import ./program { Program }
+import ./report { Use }
 import ./word { Operation, Word, apply, compute, could_be }
 
 // No bug comes and goes unreported: if a run gives no warning, then with any other garbage it takes
@@ -10,30 +11,45 @@ pub fn a_quiet_run_ignores_garbage(
   options: Options,
   garbage: u64,
   max_steps: Size,
-) -> ProofOnly<Bool> {
+) -> Bool {
   claim result
 
   var one = Machine.new(program, options)
   var other = Machine.new(program, Options { ..options, garbage })
   spec start = one
   spec other_start = other
-  ending = status_or_fault(edit one, max_steps)
-  other_ending = status_or_fault(edit other, max_steps)
-  proof machine.fresh_machines_agree(program, options, garbage, start, other_start)
-  proof if one.reported().is_empty() { machine.quiet_runs_agree(start, one, other_start, other) }
+  outcome = outcome_of(edit one, max_steps)
+  if not outcome.uses.is_empty() { return true }
 
-  proof_only(
-    if one.reported().is_empty() {
-      ending == other_ending and one.steps == other.steps and one.output == other.output
-    }
-  )
+  other_outcome = outcome_of(edit other, max_steps)
+  proof machine.fresh_machines_agree(program, options, garbage, start, other_start)
+  proof machine.quiet_runs_agree(start, one, other_start, other)
+  outcome.status == other_outcome.status and one.steps == other.steps and one.output == other.output
 }
 
-// Is none after a fault.
-fn status_or_fault(edit tracked: Machine, max_steps: Size) -> machine.Status? {
-  claim if result is none { tracked.has_crashed() }
+// The status is none after a fault.
+data Outcome { status: Status?, uses: List<Use> }
 
-  tracked.run(_ => {}, max_steps) catch _ { return none }
+fn outcome_of(edit tracked: Machine, max_steps: Size) -> Outcome {
+  // `warn` really is called for each use that the machine counts as told.
+  claim tracked.told == (old tracked).told + result.uses
+  claim if result.status is none { tracked.has_crashed() }
+
+  var uses = List<Use>()
+  status = tracked.run(warning => uses.push(warning.use), max_steps) catch _ {
+    return Outcome { status: none, uses }
+  }
+
+  Outcome { status, uses }
+}
+
+data Stop { use: Use }
+
+// `run` is only proved for the closures that it's given, so here's one that fails.
+pub fn a_caller_may_stop_at_a_warning(edit tracked: Machine, max_steps: Size) {
+  claim tracked.follows(old tracked)
+
+  _ = tracked.run(warning => fail Stop { use: warning.use }, max_steps) catch _ { return }
 }
 
 // No uncertainty is lost: a bit that's called set is the same whatever the garbage was.
