@@ -35,6 +35,15 @@ test "whole pages that are copied or filled from one origin need no table of bla
     == [:register(1), :register(1), :register(2)]
 }
 
+test "a copy that reads two wholly unset pages keeps their origins apart" {
+  var memory = Memory.new(3, garbage: 0)
+  memory.mark_unset(0, page_size, :register(1))
+  memory.mark_unset(page_size, page_size, :register(2))
+  memory.copy_bytes(2 * page_size, page_size - 4, 8)
+  expect memory.load(2 * page_size, 8).shares().map(share => (share.origin, share.bits))
+    == [(:register(1), 0xffff_ffff), (:register(2), 0xffff_ffff << 32)]
+}
+
 // The plain version keeps every byte by itself, with an origin for each bit that's unset.
 type Byte { bits: u8, origins: [Origin?; 8] }
 

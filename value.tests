@@ -96,3 +96,19 @@ test "every unset bit is blamed once, on an origin that can really change it" (s
     expect covered == answer.word.unset
   }
 }
+
+test "every unset bit is blamed once when many are unset" (words: [Word; 4]) {
+  parts = List.filled_by(4, n => unset_from(:register(u8(n)), words[n].unset, words[n].bits))
+  (a, b) = (apply(:bit_xor, parts[0], parts[1]), apply(:bit_xor, parts[2], parts[3]))
+  for operation in Operation.all {
+    answer = apply(operation, a, b)
+    var covered: u64 = 0
+    for share in answer.shares() {
+      expect (covered & share.bits) == 0
+      expect (a.shares() + b.shares()).any(source => source.origin == share.origin)
+      covered |= share.bits
+    }
+
+    expect covered == answer.word.unset
+  }
+}
