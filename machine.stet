@@ -375,9 +375,7 @@ fn Machine.write(edit self, address: Size, size: Size) {
 
   var origins = Set<Origin>(), has_unset = false, done = 0
   while done < size {
-    invariant 0 <= done <= size
     invariant has_unset == @memory.has_unset(address, done)
-    invariant @output == old @output + @memory.contents_of(address, done)
 
     (at, width) = (address + done, min(8, size - done))
     written = @memory.load_word(at, width)

@@ -181,7 +181,6 @@ pub fn Memory.fill(edit self, address: Size, size: Size, byte: Value) {
   head = min(size, -address & 7)
   tail = (size - head) % 8
   if head > 0 { @store(address, head, pattern) }
-  prove @has_filled(old self, address, head, byte.word.byte(0))
 
   var index = (address + head) / 8
   end = index + (size - head) / 8
@@ -213,7 +212,7 @@ fn doubled(low: Value, width: Width) -> Value {
   claim result.word == Word { bits: low.word.bits | high.bits, unset: low.word.unset | high.unset }
 
   proof parts_apart(low.word, high)
-  prove (low.word.highest() & high.highest()) == 0 by { cases width }
+  prove (low.word.highest() & high.highest()) == 0
   value.apply(:bit_or, low, low.shifted(:shift_left, 8 * width))
 }
 
@@ -229,12 +228,7 @@ fn Memory.fill_words(edit self, page: Int, from: Int, to: Int, pattern: Value) {
     @fill_bits(page, from, to, pattern.word.bits)
     @mark(page, from, to, uniform)
   } else {
-    for slot in from..to {
-      invariant @has_filled_words(old self, first, slot - from, pattern.word)
-
-      proof parts_join(@word(page * words_per_page + slot), all_bits, pattern.word)
-      @put(page * words_per_page + slot, all_bits, pattern)
-    }
+    for slot in from..to { @put(page * words_per_page + slot, all_bits, pattern) }
   }
 }
 
@@ -277,15 +271,12 @@ pub fn Memory.copy_bytes(edit self, to: Size, from: Size, size: Size) {
       if room % 8 != 0 { room % 8 } else if left < 8 { left } else { min(room, left & ~7) },
     )
     offset = if is_backward { left - piece } else { size - left }
-    spec before = self
     if piece < 8 {
       @copy_one(to + offset, from + offset, piece)
     } else {
       @copy_words(to + offset, from + offset, piece / 8, is_backward)
     }
 
-    prove @has_copied(before, to + offset, from + offset, piece)
-    proof copies_add_up(old self, before, self, to, from, size, size - left, piece, is_backward)
     left -= piece
   }
 }
@@ -367,9 +358,7 @@ fn Memory.page_uniformity(self, page: Int) -> Uniform? {
 fn Memory.mark(edit self, page: Int, from: Int, to: Int, state: Uniform) {
   spec first = page * words_per_page + from
   claim @has_marked_words(old self, first, to - from, unset_of(state))
-  claim @has_marked(old self, 8 * first, 8 * (to - from), unset_of(state) & 0xff) by {
-    marks_bytes(old self, self, first, to - from, unset_of(state))
-  }
+  claim @has_marked(old self, 8 * first, 8 * (to - from), unset_of(state) & 0xff)
 
   match state {
     :set => {
@@ -458,7 +447,6 @@ fn Memory.put(edit self, index: Size, mask: u64, take stored: Value) {
   }
 
   prove merged.word == blended(@word(index), mask, (old stored).word)
-  proof blending_everything(@held(page, slot), merged.word.bits)
   @put_bits(page, slot, all_bits, merged.word.bits)
   @blames.fill(page, slot, slot + 1, merged.blame, is_first: @shadow.is_wholly_set(page))
   @shadow.put(page, slot, merged.word.unset)

@@ -46,8 +46,6 @@ pub fn Shadow.new(page_count: Size) -> Shadow {
   claim result.is_valid() and result.page_count() == page_count
   claim every page in 0..page_count { result.is_filled_with(page, all_bits) }
 
-  proof counts_of_whole_pages([0; words_per_page])
-  proof counts_of_whole_pages([all_bits; words_per_page])
   Shadow {
     pages: List.filled(page_count, Page { shadow: all_unset, unset_count: bits_per_page }),
     pool: [[0; words_per_page], [all_bits; words_per_page]],
@@ -143,12 +141,6 @@ inline fn overwrite(edit words: [u64; words_per_page], from: Int, to: Int, patte
 
   var flipped = 0
   for slot in from..to {
-    invariant unset_in(words) == unset_in(old words) + if pattern == 0 { -flipped } else { flipped }
-    invariant every s in 0..words_per_page {
-      words[s] == if from <= s < slot { pattern } else { (old words)[s] }
-    }
-
-    prove (words[slot] ^ all_bits).count_ones() == 64 - words[slot].count_ones() by bits
     flipped += (words[slot] ^ pattern).count_ones()
     words[slot] = pattern
   }

@@ -21,7 +21,6 @@ fn Machine.sprint(edit self, limit: Int) {
     invariant old @steps <= steps <= limit
     invariant reaches(@program, start, before, steps - old @steps, [])
 
-    spec was = State { ..start, next, slots, calls: @calls, memory: @memory }
     current = instructions[next]
     var after = next + 1
     match current.code {
@@ -70,11 +69,11 @@ fn Machine.sprint(edit self, limit: Int) {
     }
 
     spec now = State { ..start, next: after, slots, calls: @calls, memory: @memory }
-    prove was.uses(current).is_empty()
-    prove was.faults(current, instructions.size) == false
-    prove State { ..was, next: next + 1 }.leads_to(current, now)
-    prove was.steps_to(@program, now)
-    proof one_more_step(@program, start, was, now, steps - old @steps, [])
+    prove before.uses(current).is_empty()
+    prove not before.faults(current, instructions.size)
+    prove State { ..before, next: next + 1 }.leads_to(current, now)
+    prove before.steps_to(@program, now)
+    proof one_more_step(@program, start, before, now, steps - old @steps, [])
     next = after
     steps += 1
   }

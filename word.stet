@@ -96,7 +96,6 @@ fn unset_in_product(a: Word, b: Word) -> u64 {
   var total = Word { bits: 0 }, digits = b.highest()
   while digits != 0 {
     decreases digits
-    invariant (digits & ~b.highest()) == 0
     invariant covers_rows(total, a, b, digits)
     invariant total.bits == a.bits *% (b.bits & ~digits)
 

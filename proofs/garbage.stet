@@ -64,10 +64,6 @@ proof fn operands_could_be(one: State, other: State, slot: Int) {
   claim if (one.get(slot).unset & 0xff) == 0 {
     u8.wrap(one.get(slot).bits) == u8.wrap(other.get(slot).bits)
   }
-
-  prove word_could_be(one.get(slot), other.get(slot))
-
-  set_bits_agree(one.get(slot), other.get(slot))
 }
 
 proof fn results_could_be(operation: Operation, x: Word, y: Word, other_x: Word, other_y: Word) {
@@ -116,10 +112,9 @@ spec fn QuietPair.is_valid(self, count: Int) -> Bool {
 proof fn quiet_slots_agree(pair: QuietPair, count: Int) {
   require pair.is_valid(count)
 
-  claim slots_could_be(pair.after.slots, pair.other_after.slots) by { cases pair.given.action() }
+  claim slots_could_be(pair.after.slots, pair.other_after.slots)
 
   QuietPair { given, one, other, after, other_after } = pair
-  operands_could_be(one, other, given.b)
   operands_could_be(one, other, given.c)
   (_, y, z) = one.operands(given)
   (_, other_y, other_z) = other.operands(given)

@@ -24,7 +24,6 @@ proof fn one_more_step(
     if trace.shows(program, from, last, count, uses) { reaches(program, from, to, count + 1, all) }
   } by {
     longer = Trace { states: trace.states + [to] }
-    prove longer.states[..count + 1] == trace.states[..count] + [last]
     prove longer.shows(program, from, to, count + 1, all)
   }
 }
@@ -37,7 +36,6 @@ proof fn runs_add_up(start: Machine, before: Machine, after: Machine, uses: [Use
   claim after.follows(start)
 
   earlier = before.reported()[start.reported().size..]
-  prove after.reported()[start.reported().size..] == earlier + uses
   traces_join(
     start.program,
     start.state(),

@@ -30,8 +30,6 @@ proof fn blending_zeros(kept: u64, mask: u64) {
   claim if (kept & mask) == 0 { blend(kept, mask, 0) == kept }
 }
 
-proof fn blending_everything(kept: u64, put: u64) { claim blend(kept, all_bits, put) == put }
-
 spec fn blended(kept: Word, mask: u64, put: Word) -> Word {
   Word { bits: blend(kept.bits, mask, put.bits), unset: blend(kept.unset, mask, put.unset) }
 }
@@ -62,9 +60,7 @@ proof fn halves_join(low: Word, high: Word, skip: Int, width: Width) {
     :bit_or,
     low.lowered(8 * skip),
     masked(high.raised(64 - 8 * skip), mask_of(width)),
-  ) == joined(low, high, skip, width) by {
-    cases skip
-  }
+  ) == joined(low, high, skip, width)
 }
 
 spec fn Memory.has_put(self, before: Memory, index: Int, mask: u64, put: Word) -> Bool {
@@ -162,12 +158,6 @@ spec fn Memory.has_marked_words(self, before: Memory, first: Int, count: Int, un
   }
 }
 
-proof fn marks_bytes(before: Memory, after: Memory, first: Int, count: Int, unset: u64) {
-  require after.has_marked_words(before, first, count, unset), unset == 0 or unset == all_bits
-
-  claim after.has_marked(before, 8 * first, 8 * count, unset & 0xff)
-}
-
 spec fn Memory.has_filled_words(
   self,
   before: Memory,
@@ -252,7 +242,6 @@ pub proof fn reading_more(memory: Memory, address: Int, done: Int, width: Width,
   claim memory.contents_of(address, done + width)
     == memory.contents_of(address, done) + loaded.bits.le_bytes()[..width]
 
-  prove (loaded.unset != 0) == any n in 0..8 { loaded.byte(n).unset != 0 }
   prove every n in 0..8 { loaded.bits.le_bytes()[n] == u8.wrap(loaded.byte(n).bits) }
   prove every at in address + done..address + done + width {
     memory.byte(at) == loaded.byte(at - address - done)

@@ -70,8 +70,6 @@ proof fn whole_pages_are_shared(shadow: Shadow, page: Int) {
 
   if shadow.pages.get(page) is some(entry) {
     words = shadow.pool[entry.shadow]
-    prove every slot in 0..words_per_page { words[slot] == shadow.at(page, slot) }
-    prove shadow.at(page, 0) == words[0]
     counts_of_whole_pages(words)
   }
 }

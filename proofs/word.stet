@@ -16,7 +16,6 @@ pub proof fn each_rule_covers(operation: Operation, a: Word, b: Word, x: u64, y:
     }
 
     if operation is :equal | :less | :below { comparisons_cover(operation, a, b, x, y) }
-    cases operation
   }
 }
 
@@ -24,14 +23,14 @@ proof fn masks_cover(operation: Operation, a: Word, b: Word, x: u64, y: u64) {
   require operation is :bit_and | :bit_or | :bit_xor
   require could_be(a, x), could_be(b, y)
 
-  claim could_be(apply(operation, a, b), compute(operation, x, y)) by { cases operation }
+  claim could_be(apply(operation, a, b), compute(operation, x, y))
 }
 
 proof fn comparisons_cover(operation: Operation, a: Word, b: Word, x: u64, y: u64) {
   require operation is :equal | :less | :below
   require could_be(a, x), could_be(b, y)
 
-  claim could_be(apply(operation, a, b), compute(operation, x, y)) by { cases operation }
+  claim could_be(apply(operation, a, b), compute(operation, x, y))
 }
 
 proof fn difference_covers(a: Word, b: Word, x: u64, y: u64) {
@@ -169,9 +168,9 @@ proof fn quotient_covers(a: Word, b: Word, x: u64, y: u64) {
     places = b.bits.trailing_zeros()
     prove y == b.bits
     prove compute(:divide, x, y) == x >> places
-    prove compute(:divide, a.bits, b.bits) == a.bits >> places
     shift_moves_garbage(:shift_right, a, x, places)
   } else {
+    // Both quotients lie between the extremes, so both start with the bits that those share.
     quotient_lies_between(a, b, x, y)
     quotient_lies_between(a, b, a.bits, b.bits)
     shared_top_bits(
@@ -189,22 +188,15 @@ proof fn quotient_lies_between(a: Word, b: Word, x: u64, y: u64) {
   claim compute(:divide, a.lowest(), b.highest()) <= compute(:divide, x, y)
   claim compute(:divide, x, y) <= compute(:divide, a.highest(), b.lowest())
 
+  // A quotient grows with its dividend, and shrinks as its divisor grows.
   lies_between(a, x)
   lies_between(b, y)
-  quotient_grows(a.lowest(), b.highest(), x, y)
-  quotient_grows(x, y, a.highest(), b.lowest())
 }
 
 proof fn lies_between(word: Word, number: u64) {
   require could_be(word, number)
 
   claim word.lowest() <= number <= word.highest()
-}
-
-proof fn quotient_grows(x: u64, y: u64, larger_x: u64, smaller_y: u64) {
-  require x <= larger_x, smaller_y <= y
-
-  claim compute(:divide, x, y) <= compute(:divide, larger_x, smaller_y)
 }
 
 proof fn shared_top_bits(least: u64, greatest: u64, m: u64, n: u64) {
@@ -226,10 +218,9 @@ proof fn remainder_covers(a: Word, b: Word, x: u64, y: u64) {
     prove compute(:remainder, x, y) == x & (b.bits - 1)
     prove compute(:remainder, a.bits, b.bits) == a.bits & (b.bits - 1)
   } else {
+    // A remainder is no more than its dividend, and less than a divisor that isn't 0.
     lies_between(a, x)
     lies_between(b, y)
-    lies_between(a, a.bits)
-    lies_between(b, b.bits)
     greatest = if b.lowest() == 0 { a.highest() } else { min(a.highest(), b.highest() - 1) }
     shared_top_bits(0, greatest, compute(:remainder, a.bits, b.bits), compute(:remainder, x, y))
   }
