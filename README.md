@@ -76,26 +76,54 @@ a label or a number such as `-7` or `0xff`. An address is `[x]`, `[x+y]` or `[x-
 | `out x`, `print x`, `write from, size` | Writes the low byte of `x`, a signed number and a newline, or bytes of memory. |
 | `halt` | Stops, as running past the last line does. |
 
-The shadow rules are exact for one instruction, except that `mul`, `div` and `rem` may call too many
-bits unset. They don't know that two registers hold the same garbage, so `xor r1, r1, r1` is set, but
-the `xor` of a register and its copy isn't.
+The shadow rules are exact for one instruction on unrelated operands, except that `mul`, `div` and
+`rem` may call too many bits unset. A register may also be both operands of a mask, `xor`, `add`,
+`sub`, a comparison or a branch. Otherwise the rules don't know that two operands hold the same
+garbage, so `xor r1, r1, r1` is set, but the `xor` of a register and its copy isn't, and
+`shr r1, r1, r1` or the address `[r1+r1]` may lead to a false warning.
 
 ## What's proved
-These are about the shadow rule of a single operation on two words (proved.stet).
+Of a whole run (proved.stet and machine.stet):
+- If a new machine's run gives no warning, then with any other `garbage` it takes as many steps,
+  writes the same output, and halts, pauses or faults just the same.
+- Every register and byte starts out unset. Each instruction then does what meaning.stet says, which
+  is the table above with shadows, whether or not the fast inner loop runs it.
+- `warn` is called, in order, for each branch that the shadow rules leave open, and for each jump,
+  address, size or output that has an unset bit. It's called for nothing else, so never for what's
+  merely copied or computed with.
+- A warning is made with the instruction and the call that are running.
+
+Of memory (memory.stet and shadow.stet):
+- A load, a store, a copy or a fill moves each bit with its shadow, even if ranges overlap or cross
+  pages, and changes no other byte. So no write shows in another page through a shared one.
+- A new frame or block is wholly unset, padding included, and no other byte changes.
+- Exactly the mixed pages have a shadow page of their own, and `mixed_page_count` counts them.
+
+Of one operation (proved.stet, value.stet and program.stet):
 - A bit that's called set in the result of any operation is the same whatever garbage the operands'
   unset bits held.
 - A bit that's masked by a known zero in `and`, or a known one in `or`, is set.
 - Set operands give a set result.
+- Keeping origins changes neither a result nor its shadow.
+- The assembler's rewriting of an instruction that has the same register twice keeps its answer.
+
+Where these stop:
+- They start from the assembled instructions and not from the text, and say nothing of origins.
+- They take the arithmetic of `compute` in word.stet as given, and the allocator's answers.
+- They're about calls that return. Indexes and sums inside the package are checked at run time where
+  the compiler couldn't prove them, and so is the rule that each unset bit of a result gets an origin.
+- `run` is proved with the closures that this project gives it, such as one that collects warnings
+  and one that fails.
 
 ## What's only tested
+- That a warning names the right frames, blocks and registers. Random programs that move bytes run
+  beside a model that labels each byte, memory is compared with a plain list of bytes, and origins in
+  arithmetic are checked by flipping them.
 - That the rules other than `mul`, `div` and `rem` are exact, by trying all garbage in small cases.
-- That the machine applies those rules, warns at every use and nowhere else, and computes the right
-  answers. Random programs run beside a plain machine, and beside twins that have other garbage.
-- That a bit's origin is right, through arithmetic and through memory, and that exactly the mixed pages
-  have their own shadow. Memory is compared with a plain list of bytes.
-- The assembler and the allocator.
-
-Indexes and sums inside the package are checked at run time where the compiler couldn't prove them.
+- That the assembler reads a program rightly, and that the arithmetic is right. Random programs run
+  beside a plain machine that reads the text itself.
+- That blocks never overlap, what a Fault says, the wording of messages, and the calls that only read
+  a machine, such as `byte_at`.
 
 ## Speed and space
 bench/main.stet times it. On one core of a small server, an instruction takes 2 to 3 ns in arithmetic
