@@ -89,8 +89,8 @@ Of a whole run (proved.stet and machine.stet):
 - Every register and byte starts out unset. Each instruction then does what meaning.stet says, which
   is the table above with shadows, whether or not the fast inner loop runs it.
 - `warn` is called, in order, for each branch that the shadow rules leave open, and for each jump,
-  address, size or output that has an unset bit. It's called for nothing else, so never for what's
-  merely copied or computed with.
+  address, size or output that has an unset bit, apart from the start of a range that's known to be
+  empty. It's called for nothing else, so never for what's merely copied or computed with.
 - A warning is made with the instruction and the call that are running.
 
 Of memory (memory.stet and shadow.stet):
