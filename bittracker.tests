@@ -87,6 +87,22 @@ test "two sources in one byte are told apart" {
   expect warnings(packed + " / out r4") == ["output 10: block 1, frame 2"]
 }
 
+test "a product, a quotient or a remainder isn't blamed on a neighbor that can't change it" {
+  (steps, culprit) = each(
+    // The known 1 between the two bytes stops the borrow.
+    ("shl r3, r3, 9 / or r3, r3, 256 / or r2, r2, r3 / mul r2, r2, -1 / shr r2, r2, 9", "frame 2"),
+    // A last digit is odd just when its number is.
+    ("shl r3, r3, 8 / or r2, r2, r3 / rem r2, r2, 10 / and r2, r2, 1", "block 1"),
+    // The divisor is always too large to take anything away.
+    ("or r3, r3, 256 / rem r2, r2, r3", "block 1"),
+    // 100 and 101 both go into 128 once.
+    ("and r2, r2, 128 / and r3, r3, 1 / or r3, r3, 100 / div r2, r2, r3", "block 1"),
+  )
+
+  found = warnings("alloc r1, 1 / enter 1 / load1 r2, [r1] / load1 r3, [sp] / {steps} / print r2")
+  expect found == ["output {6 + steps.count(" / ")}: {culprit}"]
+}
+
 // An instruction that reads r1, with the number that r1 holds and the bits of it that are used.
 data Reading { instruction: Text, holds: u64, use: Use? = none, used: u64 = word.all_bits }
 
