@@ -81,19 +81,58 @@ test "every unset bit is blamed once, on an origin that can really change it" (s
   b = random_value(edit rng, 3)
   for operation in Operation.all {
     answer = apply(operation, a, b)
-    var covered: u64 = 0
+    var covered: u64 = 0, changeable: u64 = 0
+    for source in a.shares() + b.shares() {
+      changeable |= swayed_by(source.origin, operation, a, b)
+    }
+
     for share in answer.shares() {
       expect (covered & share.bits) == 0
       covered |= share.bits
       expect (a.shares() + b.shares()).any(source => source.origin == share.origin)
 
-      // These three may call a bit unset that nothing can change.
-      if operation is not :multiply | :divide | :remainder {
-        expect (share.bits & ~swayed_by(share.origin, operation, a, b)) == 0
-      }
+      // A product or a division may call a bit unset that nothing can change. That's no reason to
+      // name a bystander beside the culprit.
+      swayed = swayed_by(share.origin, operation, a, b)
+      expect (share.bits & changeable & ~swayed) == 0
+      expect swayed != 0 or changeable == 0
     }
 
     expect covered == answer.word.unset
+  }
+}
+
+// Each origin has a field of 5 bits, in either operand.
+test "with wider fields too, a bit that garbage often changes is blamed on one that changes it" {
+  var rng = random.new(each(0..100))
+  operation = each(Operation.multiply, :divide, :remainder)
+  (ann_at, bob_at) = (rng.below(12), rng.below(12))
+  (ann_in, bob_in) = (rng.below(2), rng.below(2))
+  known = [rng.next() >> rng.below(64), rng.next() >> rng.below(64)]
+  var operands = [Value.known(known[0]), Value.known(known[1])]
+  operands[ann_in] = apply(:bit_xor, operands[ann_in], unset_from(ann, u64(31) << ann_at))
+  operands[bob_in] = apply(:bit_xor, operands[bob_in], unset_from(bob, u64(31) << bob_at))
+
+  answers = List.filled_by(32 * 32, n => {
+    var held = copy known
+    held[ann_in] ^= u64(n % 32) << ann_at
+    held[bob_in] ^= u64(n / 32) << bob_at
+    compute(operation, held[0], held[1])
+  })
+
+  var by_ann: u64 = 0, by_bob: u64 = 0, often: u64 = 0
+  for n, answer in answers {
+    by_ann |= answer ^ answers[n - n % 32]
+    by_bob |= answer ^ answers[n % 32]
+  }
+
+  for place in 0..64 {
+    ones = answers.count(answer => ((answer >> place) & 1) == 1)
+    if min(ones, answers.size - ones) >= answers.size / 16 { often |= u64(1) << place }
+  }
+
+  for share in apply(operation, operands[0], operands[1]).shares() {
+    expect (share.bits & often & ~(if share.origin == ann { by_ann } else { by_bob })) == 0
   }
 }
 
