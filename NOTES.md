@@ -26,7 +26,9 @@
 - What's loaded through an unset address has the shadow of the memory that was really read.
 - If unset bits from several origins reach the same bit, one of them is named: the nearest below it
   in a sum, the most significant in a comparison, the divisor's in a division, and otherwise the first
-  operand's.
+  operand's. In `mul`, `div` and `rem`, an origin reaches a bit if other garbage is seen to change it.
+  All garbage is tried for up to 8 unset bits, and 256 samples for more, so a bit that hardly any
+  garbage changes may be blamed on another of the operands' origins.
 - Any byte of memory can be read or written, whether or not it's in a frame or a block. Frames and
   blocks are padded to whole words, and the padding is unset too.
 - A program faults on an access outside memory, a jump to no instruction, a `ret` with no call, a full

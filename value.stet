@@ -1,4 +1,5 @@
 // A word that also knows where each of its unset bits came from.
+import ./trials { Side, Trials }
 import ./word { Operation, Word, compute }
 
 // One execution of an instruction that reserved memory. It holds all that a warning needs, so
@@ -68,17 +69,10 @@ fn trace_blame(operation: Operation, a: Value, b: Value, unset: u64) -> Blame {
   match operation {
     :bit_and | :bit_or | :bit_xor => blend.add_both(a, b, bits => bits)
     :add | :subtract => blend.add_both(a, b, bits => with_carries(bits, either))
-    :multiply => {
-      rows = in_rows(a.word.unset, b.word.highest()) | in_rows(b.word.unset, a.word.highest())
-      blend.add(a, bits => with_carries(in_rows(bits, b.word.highest()), rows))
-      blend.add(b, bits => with_carries(in_rows(bits, a.word.highest()), rows))
-    }
+    :multiply => blend.add_by_trial(operation, a, b, [:left, :right])
     :divide if b.word.is_known_power_of_two() => blend.add(a, bits => bits / b.word.bits)
     :remainder if b.word.is_known_power_of_two() => blend.add(a, bits => bits)
-    :divide | :remainder => {
-      blend.add(b, bits => everything_if_top(bits, b.word.unset))
-      blend.add(a, bits => everything_if_top(bits, a.word.unset))
-    }
+    :divide | :remainder => blend.add_by_trial(operation, a, b, [:right, :left])
     :shift_left | :shift_right | :shift_signed => {
       blend.add(a, bits => compute(operation, bits, b.word.bits))
       blend.add(b, bits => moved_by(bits, operation, a.word, b.word))
@@ -93,16 +87,6 @@ fn trace_blame(operation: Operation, a: Value, b: Value, unset: u64) -> Blame {
 fn with_carries(bits: u64, sources: u64) -> u64 {
   gaps = ~sources
   bits | (((((bits <<% 1) & gaps) +% gaps) ^ gaps) & gaps)
-}
-
-// Where the bits land in the rows of a long multiplication by `digits`.
-fn in_rows(bits: u64, digits: u64) -> u64 {
-  var landed: u64 = 0
-  for place in 0..digits.bit_width() {
-    if ((digits >> place) & 1) == 1 { landed |= bits <<% place }
-  }
-
-  landed
 }
 
 // The bits of a shift's result that may change when one of these unset bits of its amount flips.
@@ -132,7 +116,7 @@ type Blend { unclaimed: u64, shares: List<Share> = [] }
 
 // `reach` takes some of the operand's unset bits, and returns the result's bits that they reach.
 fn Blend.add(edit self, operand: Value, reach: fn(u64) -> u64) {
-  if operand.word.unset == 0 { return }
+  if operand.word.unset == 0 or @unclaimed == 0 { return }
   match operand.blame {
     :one(origin) => @give(origin, reach(operand.word.unset))
     :several(shares) => for share in shares.value {
@@ -145,6 +129,25 @@ fn Blend.add(edit self, operand: Value, reach: fn(u64) -> u64) {
 fn Blend.add_both(edit self, a: Value, b: Value, reach: fn(u64) -> u64) {
   @add(a, reach)
   @add(b, reach)
+}
+
+// Gives each origin the bits that it's seen to change.
+fn Blend.add_by_trial(edit self, operation: Operation, a: Value, b: Value, order: [Side; 2]) {
+  var tried = Trials.new(operation, a.word, b.word)
+  for side in order {
+    @add(if side is :left { a } else { b }, bits => tried.vary(side, bits))
+  }
+
+  // The other bits change rarely or never, so they're no reason to name another origin. Like a
+  // carry, each goes with the nearest bit below it that did change, if there is one.
+  var seen: u64 = 0
+  for share in @shares { seen |= share.bits }
+  for at in 0..@shares.size {
+    @give(@shares[at].origin, with_carries(@shares[at].bits, seen))
+  }
+
+  if @shares.first() is some(share) { @give(share.origin, word.all_bits) }
+  @add_both(a, b, _ => word.all_bits)
 }
 
 fn Blend.give(edit self, origin: Origin, reached: u64) {
