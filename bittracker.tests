@@ -69,6 +69,13 @@ test "a register that's compared with itself is quiet" {
   expect warnings("{each("beq", "bne", "blt", "bge", "bltu", "bgeu")} r1, r1, end / end:") == []
 }
 
+test "an address that doubles a register loses its top bit, and no other" {
+  access = each("load1 r2, [r1+r1]", "store1 [r1+r1], 0")
+  expect warnings("shl r1, r1, 63 / {access}") == []
+  expect warnings("shl r1, r1, 63 / and r3, r3, {1 << each(0, 62)} / or r1, r1, r3 / {access}")
+    == ["address 4: r3"]
+}
+
 test "reused memory is unset again, and is blamed on its new owner" {
   expect warnings("alloc r1, 8 / store8 [r1], 7 / free r1 / alloc r1, 8 / write r1, 1")
     == ["output 5: block 4"]
