@@ -290,3 +290,26 @@ spec fn Machine.is_at(self, site: Site) -> Bool {
     and site.called_from
       == if @calls.last() is some(call) { @program.places.get(call.return_to - 1) } else { none }
 }
+
+// Whether other garbage could give two operands another sum. One slot holds only one number.
+spec fn State.has_uncertain_sum(self, base: u32, offset: u32) -> Bool {
+  (a, b) = (@get(base), @get(offset))
+  any x: u64 {
+    any y: u64 {
+      word.could_be(a, x)
+        and word.could_be(b, y)
+        and (base != offset or x == y)
+        and x +% y != a.bits +% b.bits
+    }
+  }
+}
+
+// A load or a store warns only if garbage could really move it.
+pub proof fn no_false_address_warning(machine: Machine, given: Instruction) {
+  spec state = machine.state()
+
+  require not state.uses(given).is_empty()
+
+  claim if given.action() is :load(_) { state.has_uncertain_sum(given.b, given.c) }
+  claim if given.action() is :store(_) { state.has_uncertain_sum(given.a, given.b) }
+}
