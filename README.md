@@ -78,9 +78,9 @@ a label or a number such as `-7` or `0xff`. An address is `[x]`, `[x+y]` or `[x-
 
 The shadow rules are exact for one instruction on unrelated operands, except that `mul`, `div` and
 `rem` may call too many bits unset. A register may also be both operands of a mask, `xor`, `add`,
-`sub`, a comparison or a branch. Otherwise the rules don't know that two operands hold the same
-garbage, so `xor r1, r1, r1` is set, but the `xor` of a register and its copy isn't, and
-`shr r1, r1, r1` or the address `[r1+r1]` may lead to a false warning.
+`sub`, a comparison, a branch or an address. Otherwise the rules don't know that two operands hold the
+same garbage, so `xor r1, r1, r1` is set, but the `xor` of a register and its copy isn't, and
+`shr r1, r1, r1` may lead to a false warning.
 
 ## What's proved
 Of a whole run (proved.stet and machine.stet):
@@ -91,6 +91,7 @@ Of a whole run (proved.stet and machine.stet):
 - `warn` is called, in order, for each branch that the shadow rules leave open, and for each jump,
   address, size or output that has an unset bit, apart from the start of a range that's known to be
   empty. It's called for nothing else, so never for what's merely copied or computed with.
+- A load or a store warns only if other garbage in its operands' unset bits could really move it.
 - A warning is made with the instruction and the call that are running.
 
 Of memory (memory.stet and shadow.stet):

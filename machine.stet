@@ -327,11 +327,18 @@ fn Machine.store(edit self, current: Instruction, width: Width) fails Problem {
 fn Machine.address(edit self, base: u32, offset: u32, width: Width) -> Size fails Problem {
   spec x = (old self).state().get(base)
   spec y = (old self).state().get(offset)
-  claim @has_warned(old self, use_of(:address, x.unset | y.unset))
+  claim @has_warned(old self, use_of(:address, (old self).state().unset_in_address(base, offset)))
   claim succeeds == @state().holds(x.bits +% y.bits, width)
   claim if succeeds { result == x.bits +% y.bits }
 
-  address = @use(:address, value.apply(:add, @get(base), @get(offset)))
+  // The rule for a sum takes its operands to be unrelated.
+  sum = if base == offset {
+    @get(base).shifted(:shift_left, 1)
+  } else {
+    value.apply(:add, @get(base), @get(offset))
+  }
+
+  address = @use(:address, sum)
   @inside_memory(address, u64(width))
 }
 

@@ -146,8 +146,8 @@ spec fn State.uses(self, given: Instruction) -> List<Use> {
   match given.action() {
     :branch(comparison, _) => use_of(:branch, word.apply(comparison, x, y).unset)
     :jump | :call => use_of(:branch, x.unset)
-    :load(_) => use_of(:address, y.unset | z.unset)
-    :store(_) => use_of(:address, x.unset | y.unset)
+    :load(_) => use_of(:address, @unset_in_address(given.b, given.c))
+    :store(_) => use_of(:address, @unset_in_address(given.a, given.b))
     :copy_bytes => use_of_range(x.unset | y.unset, z)
     :fill => use_of_range(x.unset, z)
     :enter | :free => use_of(:address, x.unset)
@@ -158,6 +158,12 @@ spec fn State.uses(self, given: Instruction) -> List<Use> {
       + if @holds(x.bits, y.bits) and @memory.has_unset(x.bits, y.bits) { [:output] } else { [] }
     :move | :calculate(_) | :return_back | :halt | :input => []
   }
+}
+
+// The operands' unset bits that count. Adding a register to itself drops its top bit.
+spec fn State.unset_in_address(self, base: u32, offset: u32) -> u64 {
+  unset = @get(base).unset | @get(offset).unset
+  if base == offset { unset & ~word.sign_bit } else { unset }
 }
 
 spec fn use_of(use: Use, unset: u64) -> List<Use> {
@@ -312,4 +318,7 @@ pub proof fn no_false_address_warning(machine: Machine, given: Instruction) {
 
   claim if given.action() is :load(_) { state.has_uncertain_sum(given.b, given.c) }
   claim if given.action() is :store(_) { state.has_uncertain_sum(given.a, given.b) }
+
+  if given.action() is :load(_) { flipping_moves_the_sum(state, given.b, given.c) }
+  if given.action() is :store(_) { flipping_moves_the_sum(state, given.a, given.b) }
 }

@@ -45,8 +45,8 @@ spec fn State.decides_as(self, other: State, given: Instruction) -> Bool {
     :branch(comparison, _) => word.compute(comparison, x.bits, y.bits)
       == word.compute(comparison, other_x.bits, other_y.bits)
     :jump | :call | :enter | :free | :print => same_x
-    :load(_) => same_y and same_z
-    :store(_) => same_x and same_y
+    :load(_) => y.bits +% z.bits == other_y.bits +% other_z.bits
+    :store(_) => x.bits +% y.bits == other_x.bits +% other_y.bits
     :copy_bytes => same_z and (z.bits == 0 or same_x and same_y)
     :fill => same_z and (z.bits == 0 or same_x)
     :write => same_y and (y.bits == 0 or same_x)
@@ -74,6 +74,27 @@ proof fn results_could_be(operation: Operation, x: Word, y: Word, other_x: Word,
   word.each_rule_covers(operation, x, y, other_x.bits, other_y.bits)
 }
 
+proof fn quiet_addresses_agree(one: State, other: State, base: u32, offset: u32) {
+  require word_could_be(one.get(base), other.get(base))
+  require word_could_be(one.get(offset), other.get(offset))
+  require one.unset_in_address(base, offset) == 0
+
+  claim one.get(base).bits +% one.get(offset).bits == other.get(base).bits +% other.get(offset).bits
+
+  if base == offset {
+    doubles_agree(one.get(base), other.get(base))
+  } else {
+    set_bits_agree(one.get(base), other.get(base))
+    set_bits_agree(one.get(offset), other.get(offset))
+  }
+}
+
+proof fn doubles_agree(one: Word, other: Word) {
+  require word_could_be(one, other), (one.unset & ~word.sign_bit) == 0
+
+  claim one.bits +% one.bits == other.bits +% other.bits
+}
+
 proof fn quiet_decisions_agree(one: State, other: State, given: Instruction) {
   require one.could_be(other), one.uses(given).is_empty()
 
@@ -83,6 +104,8 @@ proof fn quiet_decisions_agree(one: State, other: State, given: Instruction) {
   operands_could_be(one, other, given.b)
   operands_could_be(one, other, given.c)
   operands_could_be(one, other, stack_pointer)
+  if given.action() is :load(_) { quiet_addresses_agree(one, other, given.b, given.c) }
+  if given.action() is :store(_) { quiet_addresses_agree(one, other, given.a, given.b) }
   if given.action() is :branch(comparison, _) {
     (x, y) = (one.get(given.a), one.get(given.b))
     (other_x, other_y) = (other.get(given.a), other.get(given.b))

@@ -1,4 +1,4 @@
-// How single steps add up to a run.
+// How single steps add up to a run, and why a warning about an address is deserved.
 part of machine
 
 proof fn no_steps(program: Program, state: State) {
@@ -74,4 +74,26 @@ proof fn traces_join(
     prove identical(whole.states[..m + n], first.states[..m] + second.states[..n])
     prove whole.shows(program, from, to, m + n, earlier + later)
   }
+}
+
+proof fn flipping_moves_the_sum(state: State, base: u32, offset: u32) {
+  require state.unset_in_address(base, offset) != 0
+
+  claim state.has_uncertain_sum(base, offset)
+
+  (a, b) = (state.get(base), state.get(offset))
+  if base == offset {
+    moves_the_sum(state, base, offset, a.bits ^ a.unset, a.bits ^ a.unset)
+  } else if a.unset != 0 {
+    moves_the_sum(state, base, offset, a.bits ^ a.unset, b.bits)
+  } else {
+    moves_the_sum(state, base, offset, a.bits, b.bits ^ b.unset)
+  }
+}
+
+proof fn moves_the_sum(state: State, base: u32, offset: u32, x: u64, y: u64) {
+  require word.could_be(state.get(base), x), word.could_be(state.get(offset), y)
+  require base != offset or x == y, x +% y != state.get(base).bits +% state.get(offset).bits
+
+  claim state.has_uncertain_sum(base, offset)
 }
