@@ -23,6 +23,9 @@ pub fn Blames.only_origin(self, page: Int) -> Origin? {
   if @pages[page].table is none { @pages[page].origin } else { none }
 }
 
+// How many blames it holds besides one for each page, which is a measure of its space.
+pub fn Blames.entry_count(self) -> Int { @tables.sum(table => table.size) }
+
 // Blames the words in `from..to`. `is_first` says that the page has had no unset bits till now.
 pub fn Blames.fill(edit self, page: Int, from: Int, to: Int, blame: Blame, is_first: Bool) {
   if blame is :one(origin) and to - from == words_per_page {

@@ -35,6 +35,13 @@ test "whole pages that are copied or filled from one origin need no table of bla
     == [:register(1), :register(1), :register(2)]
 }
 
+test "blocks that are never written take space by their number, and not by their size" {
+  var memory = Memory.new(128, garbage: 0)
+  for n in 0..100 { memory.mark_unset(5000 * n, 5000, :register(u8(n))) }
+  expect memory.mixed_page_count() == 0 and memory.contents.size == 1
+  expect memory.blames.entry_count() <= 100
+}
+
 test "a copy that reads two wholly unset pages keeps their origins apart" {
   var memory = Memory.new(3, garbage: 0)
   memory.mark_unset(0, page_size, :register(1))
