@@ -128,10 +128,11 @@ Where these stop:
 
 ## Speed and space
 bench/main.stet times it. On one core of a small server, an instruction takes 2 to 3 ns in arithmetic
-on set values, 5 to 9 ns in code that's full of calls or stores, and 13 to 20 ns in a loop over unset
+on set values, 6 to 13 ns in code that's full of calls or stores, and 20 to 30 ns in a loop over unset
 values. With two million live blocks, an `alloc` and a `free` take under 1 µs together. Filling all
-4 GiB of the largest machine and then copying it takes about 7 s.
+4 GiB of the largest machine and then copying it takes about 7 s. A `mul`, `div` or `rem` that mixes
+unset bits from two origins takes 2 to 4 µs.
 
-A page costs about 40 bytes until it's written, so setting a gibibyte takes 1.03 GiB. A mixed page
-takes another 4 KiB, and one that has had unset bits from several origins another 12 KiB
-until it's wholly set. The space of such pages is reused, but a machine never shrinks.
+A page costs about 60 bytes until it's written, so setting a gibibyte takes 1.03 GiB. A mixed page
+takes another 4 KiB, which is reused but never given back. Until a page is wholly set, it also takes 32
+bytes for each place where its origin changes, up to 16 KiB, and more for a word with several origins.

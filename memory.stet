@@ -340,7 +340,7 @@ inline fn Memory.copy_one(edit self, to: Size, from: Size, width: Width) {
 }
 
 // Bits that are all set, or all unset with one origin. A run of them is marked in one go, so a
-// whole page of them needs neither a shadow page nor a table of blames, even for a moment.
+// whole page of them needs neither a shadow page nor a list of blames, even for a moment.
 type Uniform = set | unset(Origin)
 
 fn uniformity(of: Value) -> Uniform? {

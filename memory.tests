@@ -26,7 +26,7 @@ test "a page that turns wholly set and mixed again forgets its old origins" {
   expect memory.load(8, 8).shares().is_empty()
 }
 
-test "whole pages that are copied or filled from one origin need no table of blames" {
+test "whole pages that are copied or filled from one origin need no list of blames" {
   var memory = Memory.new(8, garbage: 0)
   memory.mark_unset(0, 3 * page_size, :register(1))
   memory.copy_bytes(4 * page_size, 5, 2 * page_size)
