@@ -105,6 +105,8 @@ Of one operation (proved.stet, value.stet and program.stet):
   unset bits held.
 - A bit that's masked by a known zero in `and`, or a known one in `or`, is set.
 - Set operands give a set result.
+- A comparison is called unset only if some garbage in its operands, taken as unrelated, makes it
+  true and other garbage makes it false.
 - Keeping origins changes neither a result nor its shadow.
 - The assembler's rewriting of an instruction that has the same register twice keeps its answer.
 
@@ -120,7 +122,8 @@ Where these stop:
 - That a warning names the right frames, blocks and registers. Random programs that move bytes run
   beside a model that labels each byte, memory is compared with a plain list of bytes, and origins in
   arithmetic are checked by flipping them.
-- That the rules other than `mul`, `div` and `rem` are exact, by trying all garbage in small cases.
+- That the rules for masks, sums and shifts call no more bits unset than they must, by trying all
+  garbage in small cases.
 - That the assembler reads a program rightly, and that the arithmetic is right. Random programs run
   beside a plain machine that reads the text itself.
 - That blocks never overlap, what a Fault says, the wording of messages, and the calls that only read
@@ -133,6 +136,6 @@ values. With two million live blocks, an `alloc` and a `free` take under 1 µs t
 4 GiB of the largest machine and then copying it takes about 7 s. A `mul`, `div` or `rem` that mixes
 unset bits from two origins takes 2 to 4 µs.
 
-A page costs about 60 bytes until it's written, so setting a gibibyte takes 1.03 GiB. A mixed page
+A page costs about 60 bytes until it's written, so setting a gibibyte takes 1.05 GiB. A mixed page
 takes another 4 KiB, which is reused but never given back. Until a page is wholly set, it also takes 32
 bytes for each place where its origin changes, up to 16 KiB, and more for a word with several origins.

@@ -78,3 +78,36 @@ pub proof fn a_known_one_masks(a: Word, b: Word) {
 
   claim (apply(:bit_or, a, b).unset & known_ones) == 0
 }
+
+// No branch is called open in vain: some garbage makes its comparison true, and other garbage
+// false.
+pub proof fn an_unset_comparison_could_go_either_way(comparison: Operation, a: Word, b: Word) {
+  require comparison is :equal | :less | :below, apply(comparison, a, b).unset != 0
+
+  claim could_give(comparison, a, b, 1) and could_give(comparison, a, b, 0)
+
+  if comparison is :equal {
+    same = a.lowest() | b.lowest()
+    gives(comparison, a, b, same, same, 1)
+    gives(comparison, a, b, same ^ a.unset, same ^ (b.unset & ~a.unset), 0)
+  } else {
+    sign: u64 = if comparison is :less { word.sign_bit } else { 0 }
+    (least_a, least_b) = (a.lowest() | (a.unset & sign), b.lowest() | (b.unset & sign))
+    gives(comparison, a, b, least_a, least_b ^ b.unset, 1)
+    gives(comparison, a, b, least_a ^ a.unset, least_b, 0)
+  }
+}
+
+spec fn could_give(operation: Operation, a: Word, b: Word, answer: u64) -> Bool {
+  any x: u64 {
+    any y: u64 {
+      could_be(a, x) and could_be(b, y) and compute(operation, x, y) == answer
+    }
+  }
+}
+
+proof fn gives(operation: Operation, a: Word, b: Word, x: u64, y: u64, answer: u64) {
+  require could_be(a, x), could_be(b, y), compute(operation, x, y) == answer
+
+  claim could_give(operation, a, b, answer)
+}
