@@ -50,6 +50,14 @@ test "a run pauses after its steps, and the next one carries on" {
   expect machine.steps == 10 and machine.register(1) == Word { bits: 5 }
 }
 
+test "output that's been taken isn't given again" {
+  var machine = start("out 1 / out 2")
+  expect machine.run(_ => {}, max_steps: 1) == :paused
+  expect machine.take_output() == [1]
+  expect machine.run(_ => {}) == :halted
+  expect machine.take_output() == [2]
+}
+
 data Stop { use: Use }
 
 test "a caller can stop at each warning, and loses none" {

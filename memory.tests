@@ -16,7 +16,7 @@ test "a page that turns wholly set and mixed again forgets its old origins" {
   var memory = Memory.new(2, garbage: 0)
   memory.store(8, 8, unset_from(1, 0xff))
   for at in 0..2 * page_size by 8 { memory.store_known(at, 8, 0) }
-  expect memory.mixed_page_count() == 0
+  expect memory.mixed_page_count() == 0 and memory.blames.entry_count() == 0
 
   memory.mark_unset(page_size + 8, 8, :register(2))
   memory.mark_unset(16, 8, :register(3))

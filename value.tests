@@ -32,6 +32,18 @@ test "a quotient is blamed on an unset divisor before its dividend" {
   expect blamed(quotient) == [(bob, 0x7f)]
 }
 
+test "a product's bit that either operand can change is blamed on the first" {
+  product = apply(:multiply, unset_from(ann, word.all_bits), unset_from(bob, word.all_bits))
+  expect blamed(product) == [(ann, word.all_bits)]
+}
+
+test "a remainder is blamed on a wide field wherever that lies, even if its extremes agree" {
+  // 255 is a multiple of 5, and a divisor of 10 passes the lowest bit through.
+  field = unset_from(ann, u64(0xff) << each(1..=56))
+  remainder = apply(:remainder, apply(:bit_or, field, unset_from(bob, 1)), Value.known(10))
+  expect blamed(remainder) == [(ann, 0b1110), (bob, 1)]
+}
+
 test "only the part of a shift's amount that can move a bit is blamed for it" {
   amount = apply(:bit_or, unset_from(ann, 1), unset_from(bob, 8))
   expect blamed(apply(:shift_left, Value.known(0xf), amount)) == [(ann, 0x1111), (bob, 0x0e0e)]
