@@ -5,7 +5,15 @@
   the spec complains only when an unset value *affects* a branch. So comparing `1???` with zero is
   quiet, and comparing `0???` with zero is reported.
 - **Is a freed block, or a frame that has returned, "never set"?** We say no. Its bits stay as they
-  were until the space is allocated again, so a use after free isn't reported as such.
+  were until the space is allocated again, so a use after free isn't reported as such. The
+  alternative is to make it unset at `free` and `ret`.
+- **May a warning be false when garbage cancels out?** We say yes, since a shadow bit can't tell that
+  two bits hold the same garbage. So a set value that's swapped with an unset one by three `xor`s
+  warns, and so does `rem r2, r1, r1`. If both swapped values were unset, the warning may name the
+  origin that canceled. The alternative is to keep a formula for each bit, at far greater cost.
+- **May `mul`, `div` and `rem` call too many bits unset?** We say yes, since an exact rule would be as
+  hard as factoring. So the low four bits of `(x & 0xf0) rem 1000` count as unset, though they were
+  masked off. Rules could be added for such cases one by one.
 
 ## Rules that must always hold
 1. If a bit that I never set could change a branch, an address or my output, I'm told, every time.
@@ -31,5 +39,8 @@
   garbage changes may be blamed on another of the operands' origins.
 - Any byte of memory can be read or written, whether or not it's in a frame or a block. Frames and
   blocks are padded to whole words, and the padding is unset too.
+- The 8 bytes of stack that a call takes keep their bits, shadow and origin. The return address isn't
+  in memory.
+- Running past the last line takes a step, as `halt` does.
 - A program faults on an access outside memory, a jump to no instruction, a `ret` with no call, a full
   stack or heap, or a `free` of anything but a live block. The instruction's warnings come first.

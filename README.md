@@ -83,16 +83,18 @@ same garbage, so `xor r1, r1, r1` is set, but the `xor` of a register and its co
 `shr r1, r1, r1` may lead to a false warning.
 
 ## What's proved
-Of a whole run (proved.stet and machine.stet):
-- If a new machine's run gives no warning, then with any other `garbage` it takes as many steps,
-  writes the same output, and halts, pauses or faults just the same.
+Of a whole run (proved.stet, machine.stet and meaning.stet):
+- If a new machine's run gives no warning, then with any other word for `garbage` it takes as many
+  steps, writes the same output, and halts, pauses or faults just the same.
 - Every register and byte starts out unset. Each instruction then does what meaning.stet says, which
   is the table above with shadows, whether or not the fast inner loop runs it.
 - `warn` is called, in order, for each branch that the shadow rules leave open, and for each jump,
   address, size or output that has an unset bit, apart from the start of a range that's known to be
-  empty. It's called for nothing else, so never for what's merely copied or computed with.
+  empty and the top bit of an address such as `[r1+r1]`. It's called for nothing else, so never for
+  what's merely copied or computed with.
 - A load or a store warns only if other garbage in its operands' unset bits could really move it.
-- A warning is made with the instruction and the call that are running.
+- A warning is made with the instruction and the call that are running. That `run` hands these on
+  unchanged is only tested.
 
 Of memory (memory.stet and shadow.stet):
 - A load, a store, a copy or a fill moves each bit with its shadow, even if ranges overlap or cross
@@ -121,7 +123,8 @@ Where these stop:
 ## What's only tested
 - That a warning names the right frames, blocks and registers. Random programs that move bytes run
   beside a model that labels each byte, memory is compared with a plain list of bytes, and origins in
-  arithmetic are checked by flipping them.
+  arithmetic are checked by flipping them. NOTES.md gives the two cases where the name can be wrong.
+- That a page's origins take space only where they change.
 - That the rules for masks, sums and shifts call no more bits unset than they must, by trying all
   garbage in small cases.
 - That the assembler reads a program rightly, and that the arithmetic is right. Random programs run
