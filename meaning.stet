@@ -319,6 +319,7 @@ pub proof fn no_false_address_warning(machine: Machine, given: Instruction) {
   claim if given.action() is :load(_) { state.has_uncertain_sum(given.b, given.c) }
   claim if given.action() is :store(_) { state.has_uncertain_sum(given.a, given.b) }
 
+  // In either case, it's enough to flip all of one operand's unset bits.
   if given.action() is :load(_) { flipping_moves_the_sum(state, given.b, given.c) }
   if given.action() is :store(_) { flipping_moves_the_sum(state, given.a, given.b) }
 }

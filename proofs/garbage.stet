@@ -81,18 +81,7 @@ proof fn quiet_addresses_agree(one: State, other: State, base: u32, offset: u32)
 
   claim one.get(base).bits +% one.get(offset).bits == other.get(base).bits +% other.get(offset).bits
 
-  if base == offset {
-    doubles_agree(one.get(base), other.get(base))
-  } else {
-    set_bits_agree(one.get(base), other.get(base))
-    set_bits_agree(one.get(offset), other.get(offset))
-  }
-}
-
-proof fn doubles_agree(one: Word, other: Word) {
-  require word_could_be(one, other), (one.unset & ~word.sign_bit) == 0
-
-  claim one.bits +% one.bits == other.bits +% other.bits
+  if base != offset { set_bits_agree(one.get(base), other.get(base)) }
 }
 
 proof fn quiet_decisions_agree(one: State, other: State, given: Instruction) {
