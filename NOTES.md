@@ -1,19 +1,8 @@
 # Notes
 
 ## Open questions about the spec
-- **Is a comparison that the set bits already decide "branching on an unset bit"?** We say no, since
-  the spec complains only when an unset value *affects* a branch. So comparing `1???` with zero is
-  quiet, and comparing `0???` with zero is reported.
-- **Is a freed block, or a frame that has returned, "never set"?** We say no. Its bits stay as they
-  were until the space is allocated again, so a use after free isn't reported as such. The
-  alternative is to make it unset at `free` and `ret`.
-- **May a warning be false when garbage cancels out?** We say yes, since a shadow bit can't tell that
-  two bits hold the same garbage. So a set value that's swapped with an unset one by three `xor`s
-  warns, and so does `rem r2, r1, r1`. If both swapped values were unset, the warning may name the
-  origin that canceled. The alternative is to keep a formula for each bit, at far greater cost.
-- **May `mul`, `div` and `rem` call too many bits unset?** We say yes, since an exact rule would be as
-  hard as factoring. So the low four bits of `(x & 0xf0) rem 1000` count as unset, though they were
-  masked off. Rules could be added for such cases one by one.
+- **Do two chains agree if their 8 calls do, but only one had more?** We say yes, since only the
+  innermost calls have to agree. The finding shows `, ...` if its first warning did.
 
 ## Rules that must always hold
 1. If a bit that I never set could change a branch, an address or my output, I'm told, every time.
@@ -24,8 +13,20 @@
 5. A page that's wholly set or wholly unset has no shadow page of its own, and sharing one never
    lets a write to one page show in another.
 6. Tracking doesn't change what my program computes.
+7. No bug gets lost: every source of every warning is counted in a finding, unless a suppression of
+   mine matches that very source.
+8. A chain shows the calls that were really running at that moment.
+9. Pausing a run never changes its report.
+10. Repeating the same calls and warnings doesn't take ever more memory.
 
 ## Other rules
+- A comparison that the set bits already decide is quiet. So comparing `1???` with zero is quiet, and
+  comparing `0???` with zero is reported.
+- A freed block, or a frame that has returned, keeps its bits as they were until the space is
+  allocated again, so a use after free isn't reported as such.
+- A warning may be false when garbage cancels out, as in a swap by three `xor`s or `rem r2, r1, r1`.
+  If both swapped values were unset, the warning may name the origin that canceled.
+- `mul`, `div` and `rem` may call too many bits unset, such as the low four of `(x & 0xf0) rem 1000`.
 - A warning doesn't set the bits that it's about, so a later use of them warns again. The program
   goes on with the bits that it really holds.
 - The size given to `enter`, `alloc`, `copy`, `fill` or `write` counts as an address, and so does the
@@ -44,3 +45,35 @@
 - Running past the last line takes a step, as `halt` does.
 - A program faults on an access outside memory, a jump to no instruction, a `ret` with no call, a full
   stack or heap, or a `free` of anything but a live block. The instruction's warnings come first.
+
+### Chains and bytes
+- A warning, a fault, a frame and a block each have a chain: the running calls, innermost first, up to
+  8, and whether there were more. A frame or a block keeps the chain that it was made under. A `call`
+  that warns or faults isn't in its own chain.
+- Each source of a `write`'s output warning has the count of the bytes that hold an unset bit from it,
+  and their first 8 runs, as offsets from the write's start. A byte with bits from two sources counts
+  for both. No other warning has bytes.
+
+### Findings
+- Each unsuppressed source of a warning belongs to one finding. Two share a finding if they have the
+  same use, using instruction and maker, and the innermost calls of the use's chain agree, as do those
+  of the maker's. The importer chooses how many: 0 to 8, by default 3.
+- A maker is an `enter` or `alloc` instruction, whatever the address and size, or one register, or
+  unreserved memory.
+- A finding counts each of its warnings once. It keeps the first one's step, counted from 1, its place,
+  and its first source that belongs to the finding, with whole chains and bytes.
+- Findings are in order of first appearance, and then of that warning's sources.
+- The report's count of warnings includes the suppressed ones.
+- The demo prints the report on standard error when the run ends, even if it's empty, and before any
+  fault. It exits with 0 if there's no finding or fault.
+
+### Suppressions
+- A routine matches if the instruction, or any of the up to 8 calls in its chain, lies in it, however
+  few calls the findings are grouped by. Only `*` matches code above the first routine, or the maker of
+  a register or of unreserved memory. An unknown routine matches nothing.
+- A suppression hides just the sources that it matches. A warning counts as suppressed if all its
+  sources are hidden.
+- A suppression is unused if it matched no source. One that matched a source counts as used even if
+  another hid that source too.
+- Blank lines are skipped, and so is the rest of a line from a `;`. An unknown use, or any number of
+  words but three, refuses the whole text and gives the first such line.
