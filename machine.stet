@@ -2,6 +2,7 @@
 part meaning, sprint, proofs/machine, proofs/garbage
 
 import ./allocator { Allocator }
+import ./chain { Chain, max_calls }
 import ./instruction { Instruction, first_constant, register_count, stack_pointer }
 import ./memory { Memory, Width, page_size }
 import ./program { Program }
@@ -250,9 +251,16 @@ fn Machine.warn(edit self, use: Use, origins: [Origin]) {
   @warnings.push_back(Warning { use, site: @site(), sources })
 }
 
-fn Machine.site(self) -> Site { report.site_of(@program, @next - 1, @return_to()) }
+fn Machine.site(self) -> Site { report.site_of(@program, @next - 1, @running_calls()) }
 
-inline fn Machine.return_to(self) -> u32 { @calls.last()?.return_to else 0 }
+inline fn Machine.running_calls(self) -> Chain {
+  var running = Chain { has_more: @calls.size > max_calls }
+  for n in 0..min(@calls.size, max_calls) {
+    running.returns[n] = @calls[@calls.size - 1 - n].return_to
+  }
+
+  running
+}
 
 fn Machine.compare(edit self, operation: Operation, a: u32, b: u32) -> Bool {
   @use(:branch, value.apply(operation, @get(a), @get(b))) == 1
@@ -302,7 +310,7 @@ fn Machine.free(edit self, address: u64) fails Problem {
 fn Machine.reservation(self, address: Size, size: u64) -> Reservation {
   Reservation {
     instruction: u32(@next - 1),
-    return_to: @return_to(),
+    chain: @running_calls(),
     address: u32(address),
     size: u32(size),
   }

@@ -283,7 +283,7 @@ spec fn State.with_output(self, bytes: [u8]) -> State { State { ..self, output: 
 spec fn in_whole_words(size: Int) -> Int { (size + 7) / 8 * 8 }
 
 // Whether this machine's warnings are those of `before`, and then one for each of the uses, which
-// names the instruction and the call that `before` was running.
+// names the instruction and the calls that `before` was running.
 spec fn Machine.has_warned(self, before: Machine, uses: [Use]) -> Bool {
   (earlier, all) = (before.warnings.items(), @warnings.items())
   all.size == earlier.size + uses.size and all[..earlier.size] == earlier and every n, use in uses {
@@ -293,8 +293,11 @@ spec fn Machine.has_warned(self, before: Machine, uses: [Use]) -> Bool {
 
 spec fn Machine.is_at(self, site: Site) -> Bool {
   @program.places.get(@next - 1) == site.place
-    and site.called_from
-      == if @calls.last() is some(call) { @program.places.get(call.return_to - 1) } else { none }
+    and site.called_from.size == min(@calls.size, 8)
+    and site.has_more_calls == (@calls.size > 8)
+    and every n, place in site.called_from {
+      @program.places.get(@calls[@calls.size - 1 - n].return_to - 1) == place
+    }
 }
 
 // Whether other garbage could give two operands another sum. One slot holds only one number.

@@ -1,9 +1,10 @@
 // What the machine tells its user: warnings about unset bits, and faults that stop a program.
+import ./chain { Chain }
 import ./program { Place, Program }
 import ./value { Origin, Reservation }
 
-// An instruction, with the call that it ran under.
-pub data Site { place: Place, called_from: Place? }
+// An instruction, with the innermost calls that it ran under: up to 8, and the innermost first.
+pub data Site { place: Place, called_from: List<Place>, has_more_calls: Bool }
 
 // The memory that one execution of `enter` or `alloc` reserved.
 pub data Region { site: Site, address: Int, size: Int }
@@ -31,7 +32,11 @@ Site is Shown {
   fn text(self) -> Text {
     var text = "line {@place.line} (`{@place.text}`)"
     if @place.routine is some(routine) { text.add(" in {routine}") }
-    if @called_from is some(call) { text.add(", called from line {call.line}") }
+    for at, call in @called_from {
+      text.add(if at == 0 { ", called from line {call.line}" } else { ", from line {call.line}" })
+    }
+
+    if @has_more_calls { text.add(", ...") }
     text
   }
 }
@@ -80,12 +85,14 @@ Fault is Shown {
   }
 }
 
-// `return_to` is the instruction after the call that's running, or 0 outside any call.
-pub fn site_of(program: Program, instruction: Int, return_to: Int) -> Site {
-  Site {
-    place: program.places[instruction],
-    called_from: if return_to == 0 { none } else { program.places[return_to - 1] },
+pub fn site_of(program: Program, instruction: Int, calls: Chain) -> Site {
+  var called_from = List<Place>()
+  for return_to in calls.returns {
+    if return_to == 0 { break }
+    called_from.push(program.places[return_to - 1])
   }
+
+  Site { place: program.places[instruction], called_from, has_more_calls: calls.has_more }
 }
 
 pub fn source_of(program: Program, origin: Origin) -> Source {
@@ -99,7 +106,7 @@ pub fn source_of(program: Program, origin: Origin) -> Source {
 
 fn region_of(program: Program, made: Reservation) -> Region {
   Region {
-    site: site_of(program, made.instruction, made.return_to),
+    site: site_of(program, made.instruction, made.chain),
     address: made.address,
     size: made.size,
   }

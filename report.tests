@@ -6,10 +6,11 @@ const source = """
 
 test "a warning names its instruction and each source" {
   assembled = program.assemble(source)
-  block = Origin.block(Reservation { instruction: 2, return_to: 1, address: 0x2000, size: 24 })
+  from_main = Chain { returns: [1, 0, 0, 0, 0, 0, 0, 0] }
+  block = Origin.block(Reservation { instruction: 2, chain: from_main, address: 0x2000, size: 24 })
   warning = Warning {
     use: :output,
-    site: site_of(assembled, 1, 0),
+    site: site_of(assembled, 1, Chain {}),
     sources: [source_of(assembled, block), source_of(assembled, :register(7))],
   }
 
@@ -21,6 +22,10 @@ test "a warning names its instruction and each source" {
 }
 
 test "a fault names its instruction" {
-  fault = Fault { problem: :bad_free(0x18), site: site_of(program.assemble("free 24"), 0, 0) }
+  fault = Fault {
+    problem: :bad_free(0x18),
+    site: site_of(program.assemble("free 24"), 0, Chain {}),
+  }
+
   expect "{fault}" == "no block starts at 0x18, at line 1 (`free 24`)"
 }

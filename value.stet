@@ -1,15 +1,11 @@
 // A word that also knows where each of its unset bits came from.
+import ./chain { Chain }
 import ./trials { Side, Trials }
 import ./word { Operation, Word, compute }
 
 // One execution of an instruction that reserved memory. It holds all that a warning needs, so
 // there's no table of past frames and blocks to grow as a program runs.
-pub data Reservation {
-  instruction: u32,
-  return_to: u32,  // The instruction after the call that was running, or 0 outside any call.
-  address: u32,
-  size: u32,
-}
+pub data Reservation { instruction: u32, chain: Chain, address: u32, size: u32 }
 
 pub type Origin = register(u8) | unreserved | frame(Reservation) | block(Reservation)
 

@@ -7,13 +7,19 @@ const page = 4096
 const stack_top = 4 * page
 const memory_size = 10 * page
 
-// Where something happened: its line, and that of the call that was running.
-data Lines { line: Int, call: Int? }
+// Where something happened: its line, and those of the innermost calls that were running.
+data Lines { line: Int, calls: [Int?; 8], has_more: Bool }
+
+fn Lines.new(line: Int, calls: [Int], has_more: Bool) -> Lines {
+  var lines = Lines { line, calls: [none; 8], has_more }
+  for at, call in calls { lines.calls[at] = call }
+  lines
+}
 
 type Label = register(Int) | unreserved | frame(Lines, Int, Int) | block(Lines, Int, Int)
 
 fn lines_of(site: Site) -> Lines {
-  Lines { line: site.place.line, call: site.called_from?.line }
+  Lines.new(site.place.line, site.called_from.map(call => call.line), site.has_more_calls)
 }
 
 fn label_of(source: Source) -> Label {
@@ -100,14 +106,18 @@ type Model {
   registers: List<List<Label?>> = List.filled_by(4, n => List<Label?>.filled(8, :register(n))),
   memory: List<Label?> = List<Label?>.filled(memory_size, :unreserved),
   sp: Int = stack_top,
-  call: Int? = none,
+  calls: List<Int> = [],  // The innermost is first.
+}
+
+fn Model.lines_at(self, line: Int) -> Lines {
+  Lines.new(line, @calls.first_items(8), has_more: @calls.size > 8)
 }
 
 fn set_bytes(count: Int) -> List<Label?> { List<Label?>.filled(count, none) }
 
 // Returns the bytes that the step uses. It's told only where the machine put a new block.
 fn Model.follow(edit self, step: Step, line: Int, machine: Machine) -> List<Label?> {
-  here = Lines { line, call: @call }
+  here = @lines_at(line)
   match step {
     :move(to, from) => @registers[to] = @registers[from]
     :shift(to, from, bytes) => @registers[to] = set_bytes(bytes) + @registers[from][..8 - bytes]
@@ -124,7 +134,7 @@ fn Model.follow(edit self, step: Step, line: Int, machine: Machine) -> List<Labe
       @memory[at..at + max(8, size.round_up(8))].fill(:block(here, at, size))
     }
     :free(_) => {}
-    :call => (@sp, @call) = (@sp - 8, line)
+    :call => (@sp, @calls) = (@sp - 8, [line] + @calls)
     :print(from) => return @registers[from]
     :write(from, size) => return @memory[from..from + size]
   }
@@ -132,7 +142,7 @@ fn Model.follow(edit self, step: Step, line: Int, machine: Machine) -> List<Labe
   []
 }
 
-test "a warning names the instruction, its call, and exactly where the bytes it used came from" {
+test "a warning names the instruction, its calls, and exactly where the bytes it used came from" {
   var rng = random.new(each(0..60))
   steps = random_steps(edit rng)
   source = List.filled_by(steps.size, at => steps[at].written_at(at + 1)).join("\n")
@@ -146,7 +156,7 @@ test "a warning names the instruction, its call, and exactly where the bytes it 
     labels = Set.of(used.filter_map(label => label))
     expect warnings.size == min(1, labels.size)
     for warning in warnings {
-      expect lines_of(warning.site) == Lines { line: at + 1, call: model.call }
+      expect lines_of(warning.site) == model.lines_at(at + 1)
       expect Set.of(warning.sources.map(label_of)) == labels and warning.sources.size == labels.size
     }
   }

@@ -1,5 +1,5 @@
 // Runs random programs on the package's machine and on a plain one, an instruction at a time.
-import bittracker { Fault, Machine, Options, Word }
+import bittracker { Fault, Machine, Options, Site, Word }
 import random { Rng }
 import ./plain { Plain, memory_size }
 
@@ -158,5 +158,35 @@ test "only a branch, an address or output ever warns" {
     expect not warning.sources.is_empty()
   }, max_steps) catch Fault(_) {
     return
+  }
+}
+
+fn check_calls(site: Site, running: [(Int, u64)]) {
+  // The instruction after a call has the number of the call's line.
+  lines = running.reversed().map(call => call.0)
+  expect site.called_from.map(call => call.line) == lines.first_items(8)
+  expect site.has_more_calls == (lines.size > 8)
+}
+
+test "a warning and a fault show the calls that are running, as calls come and go" {
+  var rng = random.new(each(3000..3300))
+  var lines = random_program(edit rng)
+  for at in 3..lines.size {
+    if rng.chance(0.3) {
+      lines[at] = if rng.chance(0.8) { "call L{at + 1}" } else { "ret" }
+    }
+  }
+
+  var machine = start(lines, 0), plain = Plain { registers: [0; 16], sp: 8192 }
+  while plain.next < lines.size and machine.steps < max_steps {
+    _ = machine.run(
+      warning => check_calls(warning.site, plain.calls),
+      max_steps: 1,
+    ) catch Fault(fault) {
+      check_calls(fault.site, plain.calls)
+      return
+    }
+
+    expect not follow(edit plain, lines, machine, _ => 0)
   }
 }
