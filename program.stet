@@ -8,7 +8,7 @@ pub data Place { line: Int, text: Text, routine: Text? }
 // The instructions end with a `halt` that has no place, so a program can't run off its end.
 pub type Program {
   internal readonly instructions: List<Instruction>,
-  internal readonly places: List<Place>,
+  internal readonly places: List<Frozen<Place>>,  // Shared, since one warning can name many.
   internal readonly constants: List<u64>,
 }
   // So nothing overwrites a constant, and the stack pointer is never unset.
@@ -55,7 +55,11 @@ pub fn assemble(source: Str) -> Program fails SyntaxError {
   var instructions = List<Instruction>()
   for place in places { instructions.push(assembler.translate(place)) }
   instructions.push(Instruction { code: :halt, a: 0, b: 0, c: 0 })
-  Program { instructions, places, constants: assembler.slots.keys() }
+  Program {
+    instructions,
+    places: places.map(place => Frozen.of(place)),
+    constants: assembler.slots.keys(),
+  }
 }
 
 type Assembler { labels: Map<Text, Int> = Map(), slots: Map<u64, u32> = Map() }

@@ -15,7 +15,8 @@ test "operands become slots, and a dotted label belongs to its routine" {
     Instruction { code: :halt, a: 0, b: 0, c: 0 },
   ]
 
-  expect program.places[2] == Place { line: 5, text: "blt r15, first, .loop", routine: "second" }
+  expect program.places[2].value
+    == Place { line: 5, text: "blt r15, first, .loop", routine: "second" }
 }
 
 expect parse_number("0xffffFFFFffffFFFF") == u64.max_value()

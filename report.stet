@@ -4,7 +4,7 @@ import ./program { Place, Program }
 import ./value { Origin, Reservation }
 
 // An instruction, with the innermost calls that it ran under: up to 8, and the innermost first.
-pub data Site { place: Place, called_from: List<Place>, has_more_calls: Bool }
+pub data Site { place: Place, called_from: List<Frozen<Place>>, has_more_calls: Bool }
 
 // The memory that one execution of `enter` or `alloc` reserved.
 pub data Region { site: Site, address: Int, size: Int }
@@ -86,13 +86,13 @@ Fault is Shown {
 }
 
 pub fn site_of(program: Program, instruction: Int, calls: Chain) -> Site {
-  var called_from = List<Place>()
+  var called_from = List<Frozen<Place>>()
   for return_to in calls.returns {
     if return_to == 0 { break }
     called_from.push(program.places[return_to - 1])
   }
 
-  Site { place: program.places[instruction], called_from, has_more_calls: calls.has_more }
+  Site { place: program.places[instruction].value, called_from, has_more_calls: calls.has_more }
 }
 
 pub fn source_of(program: Program, origin: Origin) -> Source {
