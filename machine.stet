@@ -229,7 +229,7 @@ fn Machine.put(edit self, register: u32, take result: Value) {
   if result.word.unset != 0 { @blames[register] = take result.blame }
 }
 
-fn Machine.calculate(edit self, operation: Operation, current: Instruction) {
+inline fn Machine.calculate(edit self, operation: Operation, current: Instruction) {
   proved require current.action() == :calculate(operation)
   claim @has_run(old self, current, false)
 

@@ -334,6 +334,8 @@ inline fn Memory.copy_one(edit self, to: Size, from: Size, width: Width) {
   copied = @load_word(from, width)
   if copied.unset == 0 {
     @store_known(to, width, copied.bits)
+  } else if width == 8 and to % 8 == 0 and from % 8 == 0 {
+    @put(to / 8, all_bits, @value_at(from / 8))
   } else {
     @store(to, width, @load(from, width))
   }

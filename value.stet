@@ -31,15 +31,23 @@ pub fn Value.masked(take self, mask: u64) -> Value {
   Value { word: Word { bits: @word.bits & mask, unset: @word.unset & mask }, blame: take @blame }
 }
 
-pub fn Value.shifted(self, shift: Operation, places: Int) -> Value {
+pub inline fn Value.shifted(take self, shift: Operation, places: Int) -> Value {
   proved require 0 <= places < 64 and shift is :shift_left | :shift_right
   claim result.word
     == if shift is :shift_left { @word.raised(places) } else { @word.lowered(places) }
 
-  if places == 0 { self } else { apply(shift, self, Value.known(u64(places))) }
+  if places == 0 { return self }
+  if @blame is :several(_) { return apply(shift, self, Value.known(u64(places))) }
+
+  moved = Word {
+    bits: compute(shift, @word.bits, u64(places)),
+    unset: compute(shift, @word.unset, u64(places)),
+  }
+
+  Value { word: moved, blame: take @blame }
 }
 
-pub fn apply(operation: Operation, a: Value, b: Value) -> Value {
+pub inline fn apply(operation: Operation, a: Value, b: Value) -> Value {
   // Origins never change what's computed, or which bits are unset.
   claim result.word == word.apply(operation, a.word, b.word)
 
@@ -61,6 +69,7 @@ pub fn apply(operation: Operation, a: Value, b: Value) -> Value {
 // Blames each unset bit of a result on an unset bit that reaches it. If several do, one is chosen.
 fn trace_blame(operation: Operation, a: Value, b: Value, unset: u64) -> Blame {
   var blend = Blend { unclaimed: unset }
+  blend.shares.reserve(2)  // Shares are large, and there are seldom more.
   either = a.word.unset | b.word.unset
   match operation {
     :bit_and | :bit_or | :bit_xor => blend.add_both(a, b, bits => bits)

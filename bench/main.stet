@@ -76,6 +76,21 @@ const loads: List<Load> = [
       """,
   },
   Load {
+    name: "records",
+    source: """
+      mov r2, 1000
+      build: alloc r1, 24
+      store4 [r1], 1
+      sub r2, r2, 1
+      bne r2, 0, build
+      alloc r3, 24000
+      mov r4, 3000
+      again: copy r3, 0x101000, 24000
+      sub r4, r4, 1
+      bne r4, 0, again
+      """,
+  },
+  Load {
     name: "blocks",
     source: """
       mov r1, 0
