@@ -6,6 +6,7 @@
 pub module
 
 import ./machine
+import ./offsets
 import ./program
 import ./report
 import ./word
@@ -28,6 +29,8 @@ pub type Use = report.Use
 pub type Site = report.Site
 pub type Source = report.Source
 pub type Region = report.Region
+pub type Offsets = offsets.Offsets
+pub type Run = offsets.Run
 pub type Fault = report.Fault
 pub type Problem = report.Problem
 

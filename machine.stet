@@ -5,6 +5,7 @@ import ./allocator { Allocator }
 import ./chain { Chain, max_calls }
 import ./instruction { Instruction, first_constant, register_count, stack_pointer }
 import ./memory { Memory, Width, page_size }
+import ./offsets { Offsets }
 import ./program { Program }
 import ./report { Fault, Problem, Site, Use, Warning }
 import ./value { Blame, Origin, Reservation, Value }
@@ -244,11 +245,11 @@ fn Machine.use(edit self, use: Use, used: Value) -> u64 {
   used.word.bits
 }
 
-fn Machine.warn(edit self, use: Use, origins: [Origin]) {
+fn Machine.warn(edit self, use: Use, origins: [Origin], take bytes: List<Offsets> = []) {
   claim @has_warned(old self, [use])
 
   sources = origins.map(origin => report.source_of(@program, origin))
-  @warnings.push_back(Warning { use, site: @site(), sources })
+  @warnings.push_back(Warning { use, site: @site(), sources, bytes })
 }
 
 fn Machine.site(self) -> Site { report.site_of(@program, @next - 1, @running_calls()) }
@@ -388,7 +389,7 @@ fn Machine.write(edit self, address: Size, size: Size) {
   claim @has_warned(old self, if @memory.has_unset(address, size) { [:output] } else { [] })
   claim @output == old @output + @memory.contents_of(address, size)
 
-  var origins = Set<Origin>(), has_unset = false, done = 0
+  var bytes = Map<Origin, Offsets>(), has_unset = false, done = 0
   while done < size {
     invariant has_unset == @memory.has_unset(address, done)
 
@@ -397,12 +398,22 @@ fn Machine.write(edit self, address: Size, size: Size) {
     @output.extend(written.bits.le_bytes()[..width])
     if written.unset != 0 {
       has_unset = true
-      for share in @memory.load(at, width).shares() { _ = origins.add(share.origin) }
+      add_bytes(edit bytes, @memory.load(at, width), done)
     }
 
     proof memory.reading_more(@memory, address, done, width, written)
     done += width
   }
 
-  if has_unset { @warn(:output, origins.keys()) }
+  if has_unset { @warn(:output, bytes.keys(), bytes.values()) }
+}
+
+// Adds each byte of a value that's written at `offset` to every origin that it has a bit from.
+fn add_bytes(edit bytes: Map<Origin, Offsets>, written: Value, offset: Int) {
+  for share in written.shares() {
+    edit offsets = bytes.get_or_insert(share.origin, Offsets {})
+    for n in 0..8 {
+      if ((share.bits >> (8 * n)) & 0xff) != 0 { offsets.add(offset + n) }
+    }
+  }
 }

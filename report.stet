@@ -1,5 +1,6 @@
 // What the machine tells its user: warnings about unset bits, and faults that stop a program.
 import ./chain { Chain }
+import ./offsets { Offsets }
 import ./program { Place, Program }
 import ./value { Origin, Reservation }
 
@@ -16,7 +17,14 @@ pub type Source = register(Int) | unreserved | frame(Region) | block(Region)
 pub type Use = branch | address | output
 
 // There's at least one source, and none is listed twice.
-pub data Warning { use: Use, site: Site, sources: List<Source> }
+pub data Warning {
+  use: Use,
+  site: Site,
+  sources: List<Source>,
+  // For the output of a `write`, the bytes that hold an unset bit from each source, in the same
+  // order. They're counted from the write's start. Any other warning has none.
+  bytes: List<Offsets> = [],
+}
 
 pub type Problem =
   | outside_memory(u64)  // The address where the access began.
@@ -65,7 +73,11 @@ Warning is Shown {
     }
 
     var text = "{subject} depends on unset bits at {@site}"
-    for source in @sources { text.add("\n  from {source}") }
+    for at, source in @sources {
+      text.add("\n  from {source}")
+      if @bytes.get(at) is some(bytes) { text.add("\n    in bytes {bytes}") }
+    }
+
     text
   }
 }

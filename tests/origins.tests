@@ -1,6 +1,6 @@
 // Runs random programs that only move whole bytes around, beside a model that keeps a label on each
 // unset byte. A warning has to name exactly the labels of the bytes that were used.
-import bittracker { Machine, Options, Region, Site, Source, Warning }
+import bittracker { Machine, Offsets, Options, Region, Run, Site, Source, Warning }
 import random { Rng }
 
 const page = 4096
@@ -142,6 +142,32 @@ fn Model.follow(edit self, step: Step, line: Int, machine: Machine) -> List<Labe
   []
 }
 
+// Where each label is among the bytes, from a whole list of its runs.
+fn offsets_of(bytes: [Label?]) -> Map<Label, Offsets> {
+  var runs = Map<Label, List<Run>>(), start = 0
+  for end in 1..=bytes.size {
+    if end < bytes.size and bytes[end] == bytes[start] { continue }
+    if bytes[start] is some(label) {
+      runs.get_or_insert(label, []).push(Run { first: start, last: end - 1 })
+    }
+
+    start = end
+  }
+
+  Map.of_pairs(
+    runs.map(
+      (label, all) => (
+        label,
+        Offsets {
+          count: all.sum(run => run.last + 1 - run.first),
+          runs: all.first_items(8),
+          has_more_runs: all.size > 8,
+        },
+      )
+    )
+  )
+}
+
 test "a warning names the instruction, its calls, and exactly where the bytes it used came from" {
   var rng = random.new(each(0..60))
   steps = random_steps(edit rng)
@@ -151,13 +177,15 @@ test "a warning names the instruction, its calls, and exactly where the bytes it
   for at, step in steps {
     var warnings = List<Warning>()
     _ = machine.run(warning => warnings.push(warning), max_steps: 1)
-    var used = model.follow(step, at + 1, machine)
-    used.dedup()
-    labels = Set.of(used.filter_map(label => label))
+    offsets = offsets_of(model.follow(step, at + 1, machine))
+    labels = Set.of(offsets.keys())
     expect warnings.size == min(1, labels.size)
     for warning in warnings {
       expect lines_of(warning.site) == model.lines_at(at + 1)
       expect Set.of(warning.sources.map(label_of)) == labels and warning.sources.size == labels.size
+      if step is :write(_, _) {
+        expect warning.bytes == warning.sources.map(named => offsets[label_of(named)])
+      }
     }
   }
 }
