@@ -1,10 +1,12 @@
 // Runs programs on an invented machine, with a shadow for every bit of its registers and memory,
 // and warns only when a bit that was never set affects a branch, an address or output.
 //
-// Start with `assemble`, `Machine.new` and `Machine.run`. README.md describes the machine.
+// Start with `assemble`, `Machine.new` and `Machine.run`, and collect the warnings in a `Report`.
+// README.md describes the machine.
 
 pub module
 
+import ./findings
 import ./machine
 import ./offsets
 import ./program
@@ -33,6 +35,10 @@ pub type Offsets = offsets.Offsets
 pub type Run = offsets.Run
 pub type Fault = report.Fault
 pub type Problem = report.Problem
+
+pub type Report = findings.Report
+pub type Finding = findings.Finding
+pub type Depth = findings.Depth
 
 // Reads assembly language. Fails at the first mistake that it finds.
 pub fn assemble(source: Str) -> Program fails SyntaxError { program.assemble(source) }

@@ -249,7 +249,7 @@ fn Machine.warn(edit self, use: Use, origins: [Origin], take bytes: List<Offsets
   claim @has_warned(old self, [use])
 
   sources = origins.map(origin => report.source_of(@program, origin))
-  @warnings.push_back(Warning { use, site: @site(), sources, bytes })
+  @warnings.push_back(Warning { use, step: @steps, site: @site(), sources, bytes })
 }
 
 fn Machine.site(self) -> Site { report.site_of(@program, @next - 1, @running_calls()) }

@@ -19,6 +19,7 @@ pub type Use = branch | address | output
 // There's at least one source, and none is listed twice.
 pub data Warning {
   use: Use,
+  step: Int,  // Which of the instructions that have run gave it, counted from 1.
   site: Site,
   sources: List<Source>,
   // For the output of a `write`, the bytes that hold an unset bit from each source, in the same

@@ -10,6 +10,7 @@ test "a warning names its instruction and each source" {
   block = Origin.block(Reservation { instruction: 2, chain: from_main, address: 0x2000, size: 24 })
   warning = Warning {
     use: :output,
+    step: 3,
     site: site_of(assembled, 1, Chain {}),
     sources: [source_of(assembled, block), source_of(assembled, :register(7))],
   }
