@@ -11,6 +11,7 @@ import ./machine
 import ./offsets
 import ./program
 import ./report
+import ./suppression
 import ./word
 
 pub type Program = program.Program
@@ -39,6 +40,8 @@ pub type Problem = report.Problem
 pub type Report = findings.Report
 pub type Finding = findings.Finding
 pub type Depth = findings.Depth
+pub type SuppressionError = suppression.SuppressionError
+pub type SuppressionMistake = suppression.SuppressionMistake
 
 // Reads assembly language. Fails at the first mistake that it finds.
 pub fn assemble(source: Str) -> Program fails SyntaxError { program.assemble(source) }

@@ -5,8 +5,8 @@ fn start(source: Str) -> Machine {
   Machine.new(bittracker.assemble(source.replace(" / ", "\n")))
 }
 
-fn report_of(source: Str, depth: Depth = 3) -> Report {
-  var machine = start(source), report = Report.new(depth)
+fn report_of(source: Str, suppressions: Str = "", depth: Depth = 3) -> Report {
+  var machine = start(source), report = Report.new(suppressions.replace(" / ", "\n"), depth)
   expect machine.run(warning => report.add(warning)) == :halted
   report
 }
@@ -128,4 +128,52 @@ test "a fault leaves the report as it was" {
   }
 
   panic("it faults")
+}
+
+test "each suppression that matches is used, and the others are listed" {
+  suppressions =
+    "; known / output main new_node / output new_node * / * * xmalloc / branch * * / * nowhere *"
+  expect "{report_of(nodes(3), suppressions)}" == """
+    warnings: 3, suppressed: 3, findings: 0
+    unused suppression at line 3
+    unused suppression at line 5
+    unused suppression at line 6
+    """
+}
+
+test "a suppression hides just the sources that it matches" {
+  expect "{report_of(two_blocks, "* * a")}" == """
+    1x, first at step 9: output depends on unset bits at line 4 (`write r2, 16`) in main
+      from the 8-byte block at 0x101008, made at line 8 (`alloc r1, 8`) in b, called from line 3
+        in bytes 12-15 (4 in all)
+    warnings: 1, suppressed: 0, findings: 1
+    """
+
+  expect "{report_of(two_blocks, "* * a / * * b")}" == "warnings: 1, suppressed: 1, findings: 0"
+}
+
+test "only * matches the maker of a register" {
+  (suppressions, count) = each(("* f *", 0), ("* g main", 1))
+  var machine = start(crash), report = Report.new(suppressions)
+  expect machine.run(warning => report.add(warning)) fails Fault { .. }
+  expect report.findings().size == count and report.suppressed_count == 1 - count
+}
+
+test "only * matches unreserved memory, or code above the first routine" {
+  expect report_of("main: write 0, 1", "* main main").suppressed_count == 0
+  expect report_of("write 0, 1 / main:", "* main *").suppressed_count == 0
+  expect report_of("write 0, 1", "output * *").suppressed_count == 1
+}
+
+test "a suppression sees 8 calls and no more, however findings are grouped" {
+  report = report_of(recursion, "* main *", depth: 0)
+  expect tallies(report) == [(2, 35)] and report.suppressed_count == 8
+}
+
+test "a hidden source isn't kept as its finding's first, and hides no other of the same maker" {
+  source = "main: call old / call new / write 0x101000, 16 / halt / old: call make / ret / new: call make / ret / make: alloc r1, 8 / ret"
+  [finding] = report_of(source, "* * old", depth: 0).findings() else panic("there's one finding")
+  expect finding.count == 1
+    and finding.first.sources is [:block(region)]
+    and region.address == 0x10_1008
 }
