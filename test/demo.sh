@@ -1,0 +1,64 @@
+#!/bin/sh
+# Runs the built demo: what it prints and how it exits, on small programs and on large ones.
+set -eu
+
+work=$(mktemp -d)
+trap 'rm -rf "$work"' EXIT
+stet build demo/main.stet -o "$work/demo" --quiet
+cd "$work"
+
+# A " / " separates lines.
+save() { printf '%s\n' "$2" | sed 's| / |\n|g' > "$1"; }
+
+# Takes the exit code and the arguments, and reads what standard error should hold.
+check() {
+  wanted=$1
+  shift
+  code=0
+  ./demo "$@" < /dev/null > output 2> errors || code=$?
+  diff - errors
+  [ "$code" = "$wanted" ] || { echo "demo $* exited with $code, not $wanted"; exit 1; }
+}
+
+save quiet.asm 'print 7'
+check 0 quiet.asm <<'END'
+warnings: 0, suppressed: 0, findings: 0
+END
+echo 7 | diff - output
+
+save nodes.asm 'main: mov r9, 1000000 / .loop: call new_node / load1 r2, [r1] / out r2 / sub r9, r9, 1 / bne r9, 0, .loop / halt / new_node: call xmalloc / ret / xmalloc: alloc r1, 16 / ret'
+check 1 nodes.asm <<'END'
+1000000x, first at step 8: output depends on unset bits at line 4 (`out r2`) in main
+  from the 16-byte block at 0x101000, made at line 10 (`alloc r1, 16`) in xmalloc, called from line 8, from line 2
+warnings: 1000000, suppressed: 0, findings: 1
+END
+
+save known '; known / output main new_node / output new_node * / * * xmalloc / branch * * / * nowhere *'
+check 0 nodes.asm known <<'END'
+warnings: 1000000, suppressed: 1000000, findings: 0
+unused suppression at line 3
+unused suppression at line 5
+unused suppression at line 6
+END
+
+save wrong '* * * / jump * *'
+check 1 quiet.asm wrong <<'END'
+error: suppression at line 2: `jump` isn't branch, address, output or *
+END
+
+save crash.asm 'main: call f / f: call g / g: print r3 / free 1'
+save in_f '* f *'
+check 1 crash.asm in_f <<'END'
+warnings: 1, suppressed: 1, findings: 0
+error: no block starts at 0x1, at line 4 (`free 1`) in g, called from line 2, from line 1
+END
+echo 0 | diff - output
+
+# One warning with a million sources.
+save wide.asm 'mov r2, 1000000 / next: alloc r1, 64 / sub r2, r2, 1 / bne r2, 0, next / write 0x101000, 64000000'
+check 1 wide.asm <<'END'
+1x, first at step 3000002: output depends on unset bits at line 5 (`write 0x101000, 64000000`) in next
+  from the 64-byte block at 0x101000, made at line 2 (`alloc r1, 64`) in next
+    in bytes 0-63 (64 in all)
+warnings: 1, suppressed: 0, findings: 1
+END
