@@ -31,7 +31,9 @@ pub type Register = Int where 0 <= it < register_count
 // outside memory, where a stray store can't reach it.
 const call_size = 8
 
-type Call { return_to: u32, stack_pointer: u64 }
+// A call returns to the instruction after it, which is never the first.
+type ReturnPoint = u32 where it > 0
+type Call { return_to: ReturnPoint, stack_pointer: u64 }
 
 pub type Machine {
   program: Program,
@@ -140,6 +142,7 @@ fn Machine.step(edit self) {
   }
 
   claim @steps == old @steps + 1
+  claim if @fault is some(fault) { @is_at(fault.site) }
   claim @reported() == (old self).reported() + uses
 
   current = @program.instructions[@next]
@@ -252,9 +255,15 @@ fn Machine.warn(edit self, use: Use, origins: [Origin], take bytes: List<Offsets
   @warnings.push_back(Warning { use, step: @steps, site: @site(), sources, bytes })
 }
 
-fn Machine.site(self) -> Site { report.site_of(@program, @next - 1, @running_calls()) }
+fn Machine.site(self) -> Site {
+  claim @is_at(result)
+
+  report.site_of(@program, @next - 1, @running_calls())
+}
 
 inline fn Machine.running_calls(self) -> Chain {
+  claim @is_under(result)
+
   var running = Chain { has_more: @calls.size > max_calls }
   for n in 0..min(@calls.size, max_calls) {
     running.returns[n] = @calls[@calls.size - 1 - n].return_to
@@ -309,6 +318,8 @@ fn Machine.free(edit self, address: u64) fails Problem {
 }
 
 fn Machine.reservation(self, address: Size, size: u64) -> Reservation {
+  claim result.instruction == @next - 1 and @is_under(result.chain)
+
   Reservation {
     instruction: u32(@next - 1),
     chain: @running_calls(),

@@ -283,11 +283,13 @@ spec fn State.with_output(self, bytes: [u8]) -> State { State { ..self, output: 
 spec fn in_whole_words(size: Int) -> Int { (size + 7) / 8 * 8 }
 
 // Whether this machine's warnings are those of `before`, and then one for each of the uses, which
-// names the instruction and the calls that `before` was running.
+// names the step, the instruction and the calls that `before` was running.
 spec fn Machine.has_warned(self, before: Machine, uses: [Use]) -> Bool {
   (earlier, all) = (before.warnings.items(), @warnings.items())
   all.size == earlier.size + uses.size and all[..earlier.size] == earlier and every n, use in uses {
-    all[earlier.size + n].use == use and before.is_at(all[earlier.size + n].site)
+    all[earlier.size + n].use == use
+      and all[earlier.size + n].step == before.steps
+      and before.is_at(all[earlier.size + n].site)
   }
 }
 
@@ -298,6 +300,13 @@ spec fn Machine.is_at(self, site: Site) -> Bool {
     and every n, place in site.called_from {
       @program.places.get(@calls[@calls.size - 1 - n].return_to - 1) == place
     }
+}
+
+// Whether a chain has the calls that are running.
+spec fn Machine.is_under(self, chain: Chain) -> Bool {
+  chain.has_more == (@calls.size > 8) and every n in 0..8 {
+    chain.returns[n] == if n < @calls.size { @calls[@calls.size - 1 - n].return_to } else { 0 }
+  }
 }
 
 // Whether other garbage could give two operands another sum. One slot holds only one number.

@@ -99,6 +99,14 @@ Fault is Shown {
 }
 
 pub fn site_of(program: Program, instruction: Int, calls: Chain) -> Site {
+  claim program.places.get(instruction)?.value == result.place
+  claim result.has_more_calls == calls.has_more
+
+  // It has each of the chain's calls, up to the first zero.
+  claim result.called_from.size <= 8
+    and calls.returns.get(result.called_from.size) is none | some(0)
+  claim every n, place in result.called_from { program.places.get(calls.returns[n] - 1) == place }
+
   var called_from = List<Frozen<Place>>()
   for return_to in calls.returns {
     if return_to == 0 { break }
