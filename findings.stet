@@ -17,6 +17,10 @@ pub type Report {
   pub readonly warning_count: Int = 0,     // This includes the suppressed ones.
   pub readonly suppressed_count: Int = 0,  // The warnings whose sources were all hidden.
 }
+  // A finding shows a source of the bug that it counts.
+  claim every bug, finding in @by_bug {
+    finding.count > 0 and bug.is_shown_by(finding.first, @depth)
+  }
 
 // What the sources of one finding have in common.
 type Bug { use: Use, used_at: Lines, maker: Maker }
@@ -32,19 +36,52 @@ pub fn Report.new(suppressions: Str = "", depth: Depth = 3) -> Report fails Supp
 
 // Call this with each warning that `Machine.run` gives.
 pub fn Report.add(edit self, warning: Warning) {
+  // No bug gets lost.
+  claim every source in warning.sources {
+    @hides(warning, source) or any bug, finding in @by_bug {
+      bug.has(warning, source, @depth) and finding.count == (old self).count_of(bug) + 1
+    }
+  }
+
+  // A finding counts the warning once if it has a source that isn't hidden, and otherwise not at
+  // all.
+  claim every bug: Bug {
+    @count_of(bug) == (old self).count_of(bug) + Int(@counts_for(bug, warning, warning.sources))
+  }
+
+  claim @keeps_findings_of(old self)
+  claim @depth == old @depth and @suppressions == old @suppressions
+  claim @warning_count == old @warning_count + 1
+  claim @suppressed_count
+    == old @suppressed_count + Int(every source in warning.sources { @hides(warning, source) })
+
   var counted = Set<Bug>()
   for at, source in warning.sources {
+    invariant every bug: Bug {
+      counted.has(bug) == @counts_for(bug, warning, warning.sources[..at])
+    }
+
+    invariant every bug: Bug {
+      @count_of(bug) == (old self).count_of(bug) + Int(counted.has(bug))
+    }
+
+    invariant every earlier in warning.sources[..at] {
+      @hides(warning, earlier) or any bug in counted { bug.has(warning, earlier, @depth) }
+    }
+
+    invariant every bug in counted { @by_bug.has(bug) }
+    invariant @keeps_findings_of(old self)
+
     if @suppress(warning, source) { continue }
 
     bug = bug_of(warning, source, @depth)
-    if counted.has(bug) { continue }
+    if not counted.add(bug) { continue }
 
-    @by_bug.get_or_insert_by(bug, () => Finding {
-      count: 0,
-      first: with_one_source(warning, at),
-    }).count += 1
-
-    _ = counted.add(bug)
+    if edit @by_bug.get(bug) is some(finding) {
+      finding.count += 1
+    } else {
+      @by_bug[bug] = Finding { count: 1, first: with_one_source(warning, at) }
+    }
   }
 
   @warning_count += 1
@@ -53,6 +90,8 @@ pub fn Report.add(edit self, warning: Warning) {
 
 // Returns whether the source is hidden. Every suppression that matches it counts as used.
 fn Report.suppress(edit self, warning: Warning, source: Source) -> Bool {
+  claim result == @hides(warning, source)
+
   var is_hidden = false
   for rule in @suppressions {
     if rule.matches(warning, source) {
@@ -89,6 +128,8 @@ Report is Shown {
 }
 
 fn bug_of(warning: Warning, source: Source, depth: Depth) -> Bug {
+  claim every bug: Bug { bug.has(warning, source, depth) == (bug == result) }
+
   maker: Maker = match source {
     :register(number) => :register(number)
     :unreserved => :unreserved
@@ -113,4 +154,43 @@ fn with_one_source(warning: Warning, at: Int) -> Warning {
     sources: [warning.sources[at]],
     bytes: if warning.bytes.get(at) is some(bytes) { [bytes] } else { [] },
   }
+}
+
+// The rest is only for claims.
+
+spec fn Report.hides(self, warning: Warning, source: Source) -> Bool {
+  any rule in @suppressions { rule.covers(warning, source) }
+}
+
+spec fn Report.count_of(self, bug: Bug) -> Int { @by_bug.get(bug)?.count else 0 }
+
+spec fn Report.counts_for(self, bug: Bug, warning: Warning, sources: [Source]) -> Bool {
+  any source in sources {
+    not @hides(warning, source) and bug.has(warning, source, @depth)
+  }
+}
+
+// Whether the earlier findings are still there, in the same order and with the same first warnings.
+spec fn Report.keeps_findings_of(self, before: Report) -> Bool {
+  before.by_bug.keys().is_prefix_of(@by_bug.keys())
+    and every bug, finding in before.by_bug { @by_bug.get(bug)?.first == finding.first }
+}
+
+// Whether a source of a warning belongs to this bug.
+spec fn Bug.has(self, warning: Warning, source: Source, depth: Depth) -> Bool {
+  @use == warning.use and @used_at.are_of(warning.site, depth) and match source {
+    :register(number) => @maker == :register(number)
+    :unreserved => @maker == :unreserved
+    :frame(region) | :block(region) =>
+      @maker is :instruction(lines) and lines.are_of(region.site, depth)
+  }
+}
+
+spec fn Bug.is_shown_by(self, first: Warning, depth: Depth) -> Bool {
+  first.sources is [source] and @has(first, source, depth)
+}
+
+spec fn Lines.are_of(self, site: Site, depth: Depth) -> Bool {
+  @instruction == site.place.line
+    and @calls == site.called_from[..min(depth, site.called_from.size)].map(call => call.line)
 }

@@ -50,6 +50,8 @@ fn routine_of(word: Str) -> Text? {
 }
 
 pub fn Suppression.matches(self, warning: Warning, source: Source) -> Bool {
+  claim result == @covers(warning, source)
+
   if @use is some(use) and use != warning.use { return false }
   if @used_in is some(routine) and not runs_under(warning.site, routine) { return false }
 
@@ -62,4 +64,15 @@ pub fn Suppression.matches(self, warning: Warning, source: Source) -> Bool {
 
 fn runs_under(site: Site, routine: Text) -> Bool {
   site.place.routine == routine or site.called_from.any(call => call.routine == routine)
+}
+
+// What it means to match a source, as README.md says.
+pub spec fn Suppression.covers(self, warning: Warning, source: Source) -> Bool {
+  (@use is none or @use == warning.use)
+    and (@used_in is none or lies_in(warning.site, @used_in))
+    and (@made_in is none or source is :frame(made) | :block(made) and lies_in(made.site, @made_in))
+}
+
+spec fn lies_in(site: Site, routine: Text?) -> Bool {
+  site.place.routine == routine or any call in site.called_from { call.routine == routine }
 }
