@@ -9,20 +9,21 @@ fn pick(edit rng: Rng, choices: [Text]) -> Text {
   rng.choice(choices) else panic("there are choices")
 }
 
-// r9 limits how deep the calls go. Frames and blocks leave their bytes in the first 64 of memory.
+// r9 limits how deep the calls go. Frames and blocks leave their bytes at the start of memory.
 fn random_program(edit rng: Rng) -> Text {
   var text = "fill 0, 0, 40\nmov r9, 11\ncall a\ncall b\nfree 1\n"
   for routine in routines {
     text.add("{routine}: beq r9, 0, .end\nsub r9, r9, 1\n")
-    for _ in 0..6 {
+    for n in 0..6 {
       (register, at, size) = (rng.below(3), rng.below(48), 1 + rng.below(16))
-      text.add(match rng.below(10) {
+      text.add(match rng.below(11) {
         0 | 1 | 2 => "call {pick(edit rng, routines)}\n"
         3 => "enter {size}\ncopy {at}, sp, {size}\n"
         4 => "alloc r4, {size}\ncopy {at}, r4, {size}\n"
-        5 => "load8 r{register}, [{at}]\n"
-        6 => "beq r{register}, 1, .end\n"
-        7 => "write r{register}, 8\n"
+        5 => "mov r5, 2\n.m{n}: alloc r4, 8\ncopy r5, r4, 1\nsub r5, r5, 1\nbne r5, 0, .m{n}\nwrite 0, 9\n"
+        6 => "load8 r{register}, [{at}]\n"
+        7 => "beq r{register}, 1, .end\n"
+        8 => "write r{register}, 8\n"
         else => "write {at}, {size}\n"
       })
     }
