@@ -2,12 +2,12 @@
 A package that runs programs on an invented machine, with a shadow for every bit of its registers
 and memory. It warns only when a bit that was never set affects a branch, an address or output, and
 names the instruction and the stack frame or allocation that the bit came from. Copying unset bytes
-is quiet, and so is computing with them.
+is quiet, and so is computing with them. A report groups the warnings into one finding for each bug.
 
 Add it with `stet add DIR local/bittracker`, where DIR is this folder.
 
 ```stet
-import local/bittracker { Machine }
+import local/bittracker { Machine, Report }
 
 const source = """
   alloc r1, 8
@@ -19,19 +19,21 @@ const source = """
   """
 
 fn main() {
-  var machine = Machine.new(bittracker.assemble(source))
-  _ = machine.run(warning => Console.print("{warning}"))
+  var machine = Machine.new(bittracker.assemble(source)), report = Report.new()
+  _ = machine.run(warning => report.add(warning))
+  Console.print("{report}")
   Console.print(machine.output.utf8_lossy())
 }
 ```
 ```text
-output depends on unset bits at line 6 (`print r2`)
+1x, first at step 6: output depends on unset bits at line 6 (`print r2`)
   from the 8-byte block at 0x101000, made at line 1 (`alloc r1, 8`)
+warnings: 1, suppressed: 0, findings: 1
 1
 1
 ```
 
-demo/ has a longer sample, and runs your own files too:
+demo/ has a longer sample, and runs your own files too. A file of suppressions may follow the program.
 
     stet build demo/main.stet -o tmp/demo && tmp/demo demo/point.asm
 
@@ -45,8 +47,26 @@ demo/ has a longer sample, and runs your own files too:
 | `register(n)`, `byte_at(address)` | A Word, with the `bits` that are held and a mask of those that are `unset`. |
 | `steps`, `next_line()` | How many instructions have run, and the line of the next. |
 | `mixed_page_count()` | How many 4 KiB pages need a shadow page of their own. Wholly set pages share one, and wholly unset pages another. |
+| `Report.new(suppressions, depth)` | Makes an empty report, or fails with a SuppressionError. `depth` is how many of the innermost calls have to agree within a finding: 0 to 8, and 3 by default. |
+| `add(warning)` | Adds a warning to a report. Call it from `warn`, which can go on to do anything else with the warning. The report outlasts a pause or a fault, and can be read or printed at any time. |
+| `findings()` | Each Finding has a `count` of warnings, and the `first` of them, with just the one source. |
+| `warning_count`, `suppressed_count`, `unused_suppressions()` | The report's totals, and the line of each suppression that has matched nothing. |
 
-A Warning prints as above. Its fields are the `use`, the instruction's `site`, and the bits' `sources`.
+A Warning's fields are the `use`, the `step`, the instruction's `site`, and the bits' `sources`. For the
+output of a `write`, `bytes` has the Offsets of each source's bytes. The Site of a warning, a fault, a
+frame or a block has its `place`, up to 8 calls in `called_from`, and `has_more_calls`.
+```text
+output depends on unset bits at line 4 (`write r2, 16`) in main
+  from the 16-byte block at 0x101000, made at line 10 (`alloc r1, 16`) in xmalloc, called from line 8, from line 2
+    in bytes 0-7, 12 (9 in all)
+```
+
+A suppression is a use (`branch`, `address` or `output`), a routine where the bit was used, and a routine
+where it was made. Each may be `*`. NOTES.md has the exact rules for findings and suppressions.
+```text
+output send new_packet   ; Its padding is never read.
+* * legacy_alloc
+```
 
 ## The machine
 It has 64-bit registers `r0` to `r15`, and a stack pointer `sp` that a program can only read. Memory
@@ -93,8 +113,17 @@ Of a whole run (proved.stet, machine.stet and meaning.stet):
   empty and the top bit of an address such as `[r1+r1]`. It's called for nothing else, so never for
   what's merely copied or computed with.
 - A load or a store warns only if other garbage in its operands' unset bits could really move it.
-- A warning is made with the instruction and the call that are running. That `run` hands these on
-  unchanged is only tested.
+- A warning or a fault is made with the instruction that's running, its 8 innermost calls, and whether
+  there are more, and a warning with its step. That `run` hands these on unchanged is only tested.
+- The record of a new frame or block is made with those calls too. That it stays with the right bits
+  is only tested.
+
+Of a report (findings.stet and suppression.stet):
+- Each source of a warning that's added is counted in a finding with its use, instruction, maker and
+  innermost calls, unless a suppression matches that very source.
+- A finding's count rises by one if it has such a source, however many, and otherwise stays the same.
+- Findings keep their order and their first warning.
+- A warning counts as suppressed exactly if a suppression matches each of its sources.
 
 Of memory (memory.stet and shadow.stet):
 - A load, a store, a copy or a fill moves each bit with its shadow, even if ranges overlap or cross
@@ -113,7 +142,8 @@ Of one operation (proved.stet, value.stet and program.stet):
 - The assembler's rewriting of an instruction that has the same register twice keeps its answer.
 
 Where these stop:
-- They start from the assembled instructions and not from the text, and say nothing of origins.
+- They start from the assembled instructions and not from the text, and say nothing of which
+  origin a bit has. Those of a report start from the suppressions as they were read.
 - They take the arithmetic of `compute` in word.stet as given, and the allocator's answers.
 - They're about calls that return. Indexes and sums inside the package are checked at run time where
   the compiler couldn't prove them, and so is the rule that each unset bit of a result gets an origin.
@@ -124,6 +154,10 @@ Where these stop:
 - That a warning names the right frames, blocks and registers. Random programs that move bytes run
   beside a model that labels each byte, memory is compared with a plain list of bytes, and origins in
   arithmetic are checked by flipping them. NOTES.md gives the two cases where the name can be wrong.
+  The same model checks each one's chain, and the bytes of a `write`.
+- That pausing never changes a report, which warning and source a new finding keeps, the order of new
+  findings, and which suppressions are unused. Reports of random programs are compared with a slow,
+  plain one, and with those of paused runs. Reading suppressions and printing a report have examples.
 - That a page's origins take space only where they change.
 - That the rules for masks, sums and shifts call no more bits unset than they must, by trying all
   garbage in small cases.
@@ -137,8 +171,11 @@ bench/main.stet times it. On one core of a small server, an instruction takes 2 
 on set values, 6 to 13 ns in code that's full of calls or stores, and 20 to 30 ns in a loop over unset
 values. With two million live blocks, an `alloc` and a `free` take under 1 µs together. Filling all
 4 GiB of the largest machine and then copying it takes about 7 s. A `mul`, `div` or `rem` that mixes
-unset bits from two origins takes 2 to 4 µs.
+unset bits from two origins takes 2 to 4 µs. Giving a warning and adding it to a report takes about
+0.4 µs.
 
-A page costs about 60 bytes until it's written, so setting a gibibyte takes 1.05 GiB. A mixed page
-takes another 4 KiB, which is reused but never given back. Until a page is wholly set, it also takes 32
-bytes for each place where its origin changes, up to 16 KiB, and more for a word with several origins.
+A page costs about 90 bytes until it's written, so setting a gibibyte takes 1.07 GiB. A mixed page
+takes another 4 KiB, which is reused but never given back. Until a page is wholly set, it also takes 64
+bytes for each place where its origin changes, up to 32 KiB, and more for a word with several origins.
+A report takes about 1 KiB for each finding, and nothing for a warning that repeats one. There's no table
+of past chains.
