@@ -100,13 +100,13 @@ fn plain_findings(warnings: [Warning], rules: [Rule], depth: Depth) -> List<Find
 
 const total_steps = 600
 
-// Runs up to the total, or to a fault, with a pause after each `stride` steps.
+// Runs up to the total, or to a halt or a fault, with a pause after each `stride` steps.
 fn run(source: Str, stride: Size, edit report: Report) -> List<Warning> {
   var machine =
     Machine.new(bittracker.assemble(source), Options { stack_size: 4096, heap_size: 8192 })
   var warnings = List<Warning>()
   while machine.steps < total_steps {
-    _ = machine.run(
+    status = machine.run(
       warning => {
         report.add(warning)
         warnings.push(warning)
@@ -115,6 +115,8 @@ fn run(source: Str, stride: Size, edit report: Report) -> List<Warning> {
     ) catch _ {
       break
     }
+
+    if status is :halted { break }
   }
 
   warnings
