@@ -1,8 +1,9 @@
 # Notes
 
 ## Open questions about the spec
-- **Do two chains agree if their 8 calls do, but only one had more?** We say yes, since only the
-  innermost calls have to agree. The finding shows `, ...` if its first warning did.
+- **What does a `cmov` give if garbage decides its condition?** The ticket says that the chosen value
+  arrives as by `mov`, but then garbage could change the output with no warning, against rule 1. So we
+  keep rule 1: the `cmov` is quiet, and each bit that the other choice could change is unset in `d`.
 
 ## Rules that must always hold
 1. If a bit that I never set could change a branch, an address or my output, I'm told, every time.
@@ -18,6 +19,7 @@
 8. A chain shows the calls that were really running at that moment.
 9. Pausing a run never changes its report.
 10. Repeating the same calls and warnings doesn't take ever more memory.
+11. A `cmov` itself never warns and never faults.
 
 ## Other rules
 - A comparison that the set bits already decide is quiet. So comparing `1???` with zero is quiet, and
@@ -46,6 +48,17 @@
 - A program faults on an access outside memory, a jump to no instruction, a `ret` with no call, a full
   stack or heap, or a `free` of anything but a live block. The instruction's warnings come first.
 
+### Conditional moves
+- A condition is decided if it's a known zero, or has a known one anywhere. Then `d` gets the chosen
+  value with its shadow and origins, and the other value and the condition leave no trace.
+- Otherwise `d` gets the bits that the real condition chooses, and a bit is set only if it's set and
+  the same in both values.
+- A register that's two of the operands holds the same garbage in both. So `cmov r1, r1, 0` gives a
+  known zero, and `cmov r1, r2, r1` changes nothing.
+- The unset bits of the value that's really chosen keep their origins. Any other unset bit is blamed on
+  the condition: on its bit in the same place, if that's unset in the other value too, and otherwise on
+  its most significant unset bit.
+
 ### Chains and bytes
 - A warning, a fault, a frame and a block each have a chain: the running calls, innermost first, up to
   8, and whether there were more. A frame or a block keeps the chain that it was made under. A `call`
@@ -58,6 +71,8 @@
 - Each unsuppressed source of a warning belongs to one finding. Two share a finding if they have the
   same use, using instruction and maker, and the innermost calls of the use's chain agree, as do those
   of the maker's. The importer chooses how many: 0 to 8, by default 3.
+- Two chains agree if their 8 calls do, even if only one had more. The finding shows `, ...` if its
+  first warning did.
 - A maker is an `enter` or `alloc` instruction, whatever the address and size, or one register, or
   unreserved memory.
 - A finding counts each of its warnings once. It keeps the first one's step, counted from 1, its place,
