@@ -80,6 +80,7 @@ a label or a number such as `-7` or `0xff`. An address is `[x]`, `[x+y]` or `[x-
 | Instruction | What it does |
 |-|-|
 | `mov d, x` | Copies a value. |
+| `cmov d, c, x` | Copies `x` if `c` isn't zero, and otherwise leaves `d` as it was. It never warns. If garbage decides whether `c` is zero, each bit of `d` that could go either way is unset. |
 | `and`, `or`, `xor`, `add`, `sub`, `mul d, x, y` | The usual, wrapping around. |
 | `div`, `rem d, x, y` | Unsigned. Dividing by 0 gives -1, with `x` left over. |
 | `shl`, `shr`, `sar d, x, y` | Shifts by the low 6 bits of `y`. `sar` keeps the sign. |

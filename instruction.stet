@@ -19,6 +19,7 @@ const three_values: List<Operand> = [:value, :value, :value]
 
 pub table Code | mnemonic: Str | operands: List<Operand> {
   move         | "mov"         | [:register, :value]
+  move_if      | "cmov"        | binary
   bit_and      | "and"         | binary
   bit_or       | "or"          | binary
   bit_xor      | "xor"         | binary
@@ -66,6 +67,7 @@ pub table Code | mnemonic: Str | operands: List<Operand> {
 // is the Bool, and a load or a store has a width.
 pub spec type Action =
   | move
+  | move_if
   | calculate(Operation)
   | branch(Operation, Bool)
   | jump
@@ -87,6 +89,7 @@ pub spec type Action =
 pub spec fn Instruction.action(self) -> Action {
   match @code {
     :move => :move
+    :move_if => :move_if
     :bit_and => :calculate(:bit_and)
     :bit_or => :calculate(:bit_or)
     :bit_xor => :calculate(:bit_xor)
@@ -133,5 +136,5 @@ pub spec fn Instruction.action(self) -> Action {
 
 // Whether its first operand is a slot that it writes.
 pub spec fn Instruction.has_destination(self) -> Bool {
-  @action() is :move | :calculate(_) | :load(_) | :allocate | :input
+  @action() is :move | :move_if | :calculate(_) | :load(_) | :allocate | :input
 }

@@ -158,6 +158,7 @@ fn Machine.execute(edit self, current: Instruction) fails Problem {
   Instruction { code, a, b, c } = current
   match code {
     :move => @put(a, @get(b))
+    :move_if => @put(a, value.choose(@get(b), @get(a), @get(c)))
     :bit_and => @calculate(:bit_and, current)
     :bit_or => @calculate(:bit_or, current)
     :bit_xor => @calculate(:bit_xor, current)

@@ -156,7 +156,7 @@ spec fn State.uses(self, given: Instruction) -> List<Use> {
     :print => use_of(:output, x.unset)
     :write => use_of_range(x.unset, y)
       + if @holds(x.bits, y.bits) and @memory.has_unset(x.bits, y.bits) { [:output] } else { [] }
-    :move | :calculate(_) | :return_back | :halt | :input => []
+    :move | :move_if | :calculate(_) | :return_back | :halt | :input => []
   }
 }
 
@@ -196,7 +196,7 @@ spec fn State.faults(self, given: Instruction, count: Int) -> Bool {
     :enter => not @has_stack_for(x.bits)
     :allocate => @allocation(y.bits) is none
     :free => @freeing(x.bits) is none
-    :move | :calculate(_) | :branch(_, _) | :halt | :input | :output | :print => false
+    :move | :move_if | :calculate(_) | :branch(_, _) | :halt | :input | :output | :print => false
   }
 }
 
@@ -207,6 +207,7 @@ spec fn State.leads_to(self, given: Instruction, after: State) -> Bool {
   stored = State { ..self, memory: after.memory }
   match given.action() {
     :move => identical(after, @with_slot(given.a, y))
+    :move_if => identical(after, @with_slot(given.a, word.choose(y, x, z)))
     :calculate(operation) => identical(after, @with_slot(given.a, word.apply(operation, y, z)))
     :branch(comparison, answer) => {
       is_taken = (word.compute(comparison, x.bits, y.bits) == 1) == answer

@@ -35,6 +35,13 @@ fn complaint(source: Str) -> Text {
 
 expect complaint("halt\n\nfly r1") == "line 3: `fly` isn't an instruction"
 expect complaint("add r1, r2") == "line 1: `add` takes 3 operands"
+expect complaint(each("cmov r1, r2", "cmov r1, 1, 2, 3")) == "line 1: `cmov` takes 3 operands"
+expect complaint("cmov sp, 1, 2") == "line 1: `sp` isn't one of the registers r0 to r15"
+expect complaint("cmov 3, 1, 2") == "line 1: `3` isn't one of the registers r0 to r15"
+
+expect complaint(each("cmov r1, 1x, 2", "cmov r1, 0, 1x"))
+  == "line 1: `1x` isn't a register, a label or a 64-bit number"
+
 expect complaint("ret r1") == "line 1: `ret` takes 0 operands"
 expect complaint("mov sp, 0") == "line 1: `sp` isn't one of the registers r0 to r15"
 expect complaint("mov r16, 0") == "line 1: `r16` isn't one of the registers r0 to r15"

@@ -64,8 +64,8 @@ fn Machine.sprint(edit self, limit: Int) {
       :return_back => after = pop_call(edit @calls, edit slots[stack_pointer].bits) catch _ {
         break
       }
-      :halt | :copy_bytes | :fill | :enter | :allocate | :free | :input | :output | :print
-        | :write => break
+      :move_if | :halt | :copy_bytes | :fill | :enter | :allocate | :free | :input | :output
+        | :print | :write => break
     }
 
     spec now = State { ..start, next: after, slots, calls: @calls, memory: @memory }

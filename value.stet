@@ -66,6 +66,23 @@ pub inline fn apply(operation: Operation, a: Value, b: Value) -> Value {
   Value { word: answer, blame: trace_blame(operation, a, b, answer.unset) }
 }
 
+// The chosen value's unset bits keep their origins, and any others are the condition's doing.
+pub fn choose(condition: Value, kept: Value, offered: Value) -> Value {
+  claim result.word == word.choose(condition.word, kept.word, offered.word)
+
+  answer = word.choose(condition.word, kept.word, offered.word)
+  chosen = if condition.word.bits == 0 { kept } else { offered }
+  if answer == chosen.word { return chosen }
+
+  var blend = Blend { unclaimed: answer.unset }
+  blend.add(chosen, bits => bits)
+
+  // The other value may be a copy of the condition, and then its bits answer for themselves.
+  blend.add(condition, bits => bits & (kept.word.unset | offered.word.unset))
+  blend.add(condition, bits => everything_if_top(bits, condition.word.unset))
+  Value { word: answer, blame: blend.blame() }
+}
+
 // Blames each unset bit of a result on an unset bit that reaches it. If several do, one is chosen.
 fn trace_blame(operation: Operation, a: Value, b: Value, unset: u64) -> Blame {
   var blend = Blend { unclaimed: unset }

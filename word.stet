@@ -67,6 +67,14 @@ pub fn apply(operation: Operation, a: Word, b: Word) -> Word {
   Word { bits: compute(operation, a.bits, b.bits), unset }
 }
 
+// Gives `offered` if the condition isn't zero, and otherwise `kept`. If garbage decides which, a
+// bit is set only where the two are known to agree.
+pub fn choose(condition: Word, kept: Word, offered: Word) -> Word {
+  chosen = if condition.bits == 0 { kept } else { offered }
+  if not is_equality_open(condition, Word { bits: 0 }) { return chosen }
+  Word { bits: chosen.bits, unset: kept.unset | offered.unset | (kept.bits ^ offered.bits) }
+}
+
 // The least and the greatest numbers that the word could have been, with other garbage.
 pub fn Word.lowest(self) -> u64 { @bits & ~@unset }
 pub fn Word.highest(self) -> u64 { @bits | @unset }

@@ -52,7 +52,7 @@ spec fn State.decides_as(self, other: State, given: Instruction) -> Bool {
     :write => same_y and (y.bits == 0 or same_x)
     :allocate => same_y
     :output => u8.wrap(x.bits) == u8.wrap(other_x.bits)
-    :move | :calculate(_) | :return_back | :halt | :input => true
+    :move | :move_if | :calculate(_) | :return_back | :halt | :input => true
   }
 }
 
