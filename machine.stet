@@ -158,7 +158,7 @@ fn Machine.execute(edit self, current: Instruction) fails Problem {
   Instruction { code, a, b, c } = current
   match code {
     :move => @put(a, @get(b))
-    :move_if => @put(a, value.choose(@get(b), @get(a), @get(c)))
+    :move_if => @move_if(current)
     :bit_and => @calculate(:bit_and, current)
     :bit_or => @calculate(:bit_or, current)
     :bit_xor => @calculate(:bit_xor, current)
@@ -239,6 +239,20 @@ inline fn Machine.calculate(edit self, operation: Operation, current: Instructio
   claim @has_run(old self, current, false)
 
   @put(current.a, value.apply(operation, @get(current.b), @get(current.c)))
+}
+
+fn Machine.move_if(edit self, current: Instruction) {
+  proved require current.action() == :move_if
+  claim @has_run(old self, current, false)
+
+  // The rule for a choice takes its operands to be unrelated. But the condition's own register is
+  // only kept if it's zero, and only copied if it isn't, which a lone bit can do in just one way.
+  Instruction { a, b, c, .. } = current
+  condition = @get(b)
+  highest = condition.word.highest()
+  kept = if a == b { Value.known(0) } else { @get(a) }
+  offered = if c == b and highest.is_power_of_two() { Value.known(highest) } else { @get(c) }
+  @put(a, value.choose(condition, kept, offered))
 }
 
 // Gives up a value's shadow to make a decision with it, and warns if any of it is unset.

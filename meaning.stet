@@ -207,7 +207,7 @@ spec fn State.leads_to(self, given: Instruction, after: State) -> Bool {
   stored = State { ..self, memory: after.memory }
   match given.action() {
     :move => identical(after, @with_slot(given.a, y))
-    :move_if => identical(after, @with_slot(given.a, word.choose(y, x, z)))
+    :move_if => identical(after, @with_slot(given.a, @choice(given)))
     :calculate(operation) => identical(after, @with_slot(given.a, word.apply(operation, y, z)))
     :branch(comparison, answer) => {
       is_taken = (word.compute(comparison, x.bits, y.bits) == 1) == answer
@@ -251,6 +251,22 @@ spec fn State.leads_to(self, given: Instruction, after: State) -> Bool {
     :output => identical(after, @with_output([u8.wrap(x.bits)]))
     :print => identical(after, @with_output(signed_decimal(Int.wrap(x.bits)) + ['\n']))
     :write => identical(after, @with_output(@memory.contents_of(x.bits, y.bits)))
+  }
+}
+
+// What a `cmov` leaves in its register. If that could go either way, a value that's also the
+// condition has the bits that going its way would take.
+spec fn State.choice(self, given: Instruction) -> Word {
+  (held, condition, offered) = @operands(given)
+  if condition.highest() == 0 { return held }
+  if condition.lowest() != 0 { return offered }
+
+  is_one_bit = (condition.unset & (condition.unset -% 1)) == 0
+  if_zero = if given.a == given.b { Word { bits: 0 } } else { held }
+  if_not = if given.c == given.b and is_one_bit { Word { bits: condition.unset } } else { offered }
+  Word {
+    bits: if condition.bits == 0 { held.bits } else { offered.bits },
+    unset: if_zero.unset | if_not.unset | (if_zero.bits ^ if_not.bits),
   }
 }
 

@@ -99,3 +99,92 @@ test "a value that's also the condition isn't blamed on a neighbor in it" {
   choice = "{two_origins} / mov r3, r2 / mov r1, 0 / cmov r1, r2, {offered}"
   expect warnings("{choice} / out r1", garbage) == [(7, [:register(8)])]
 }
+
+test "a register that's two of the operands holds the same garbage in both" {
+  expect output_of("cmov r1, r1, 0 / print r1") == "0\n"
+  expect output_of("and r2, r2, 8 / mov r1, 8 / cmov r1, r2, r2 / print r1") == "8\n"
+  expect warnings("cmov r1, r2, r1 / print r1") == [(2, [:register(1)])]
+  expect warnings("{two_origins} / cmov r2, r2, r2 / out r2") == [(5, [:register(8)])]
+}
+
+// An unset bit of r0, r1 or r2. The first of a list of them comes from r4, the next from r5, and so
+// on.
+data UnsetBit { register: Int, mask: u64 }
+
+// What `cmov r0, condition, offered` gives, for each way of flipping the unset bits.
+fn all_answers(held: [u64; 3], unset: [UnsetBit], condition: Int, offered: Int) -> List<u64> {
+  List.filled_by(1 << unset.size, flips => {
+    var numbers = copy held
+    for n, bit in unset {
+      if ((flips >> n) & 1) == 1 { numbers[bit.register] ^= bit.mask }
+    }
+
+    if numbers[condition] != 0 { numbers[offered] } else { numbers[0] }
+  })
+}
+
+// The bits of the answer that unset bit number n changes, for some garbage in the others.
+fn swayed_by(n: Int, answers: [u64]) -> u64 {
+  var swayed: u64 = 0
+  for flips, answer in answers { swayed |= answer ^ answers[flips ^ (1 << n)] }
+  swayed
+}
+
+fn check_choice(words: [Word; 3], masks: [u64], condition: Int, offered: Int) {
+  var source = "", unset = List<UnsetBit>()
+  for register, word in words {
+    source.add("mov r{register}, {word.bits}\n")
+    for mask in masks.filter(each => (word.unset & each) != 0) {
+      source.add("and r3, r{4 + unset.size}, {mask}\nxor r{register}, r{register}, r3\n")
+      unset.push(UnsetBit { register, mask })
+    }
+  }
+
+  source.add("cmov r0, r{condition}, r{offered}\n")
+  for mask in masks { source.add("and r3, r0, {mask}\nprint r3\n") }
+  var machine = Machine.new(bittracker.assemble(source), Options { stack_size: 0, heap_size: 0 })
+  var found = List<Warning>()
+  expect machine.run(warning => found.push(warning)) == :halted
+
+  answers = all_answers([words[0].bits, words[1].bits, words[2].bits], unset, condition, offered)
+  var changeable: u64 = 0
+  for answer in answers { changeable |= answer ^ answers[0] }
+  expect machine.register(0) == Word { bits: answers[0], unset: changeable }
+  expect machine.register(1) == words[1] and machine.register(2) == words[2]
+
+  open_masks = masks.filter(mask => (changeable & mask) != 0)
+  expect found.size == open_masks.size
+  for at, warning in found {
+    expect warning.sources is [:register(origin)]
+      and (swayed_by(origin - 4, answers) & open_masks[at]) != 0
+  }
+}
+
+// Each way for the operands to share registers.
+const sharings: List<(Int, Int)> = [(1, 2), (0, 2), (1, 0), (1, 1), (0, 0)]
+
+// The word has two binary digits of `n` for each of the masks.
+fn word_in(masks: [u64], n: Int) -> Word {
+  var word = Word { bits: 0 }
+  for at, mask in masks {
+    if ((n >> (2 * at)) & 1) == 1 { word.bits |= mask }
+    if ((n >> (2 * at)) & 2) == 2 { word.unset |= mask }
+  }
+
+  word
+}
+
+test "just the bits that garbage can change are unset, and each is blamed on a bit that can" {
+  (condition, offered) = each(sharings)
+  (first, masks) = (each(0..16), [u64(1), 1 << 63])
+  for n in 0..256 {
+    words = [word_in(masks, first), word_in(masks, n % 16), word_in(masks, n / 16)]
+    check_choice(words, masks, condition, offered)
+  }
+}
+
+test "the same goes for four bits in any places" (picks: [u8; 3], places: [u8; 4]) {
+  masks = List.filled_by(4, n => u64(1) << (16 * n + places[n] % 16))
+  words = [word_in(masks, picks[0]), word_in(masks, picks[1]), word_in(masks, picks[2])]
+  for (condition, offered) in sharings { check_choice(words, masks, condition, offered) }
+}
