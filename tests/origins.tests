@@ -34,7 +34,8 @@ fn label_of(source: Source) -> Label {
 // r0 to r2 hold data, r3 is a known 0, and r4 to r6 hold blocks.
 type Step =
   | move(Int, Int)
-  | shift(Int, Int, Int)  // Left, by whole bytes.
+  | move_if(Int, Int?, Int)  // On a register, or else on a known 1.
+  | shift(Int, Int, Int)     // Left, by whole bytes.
   | load(Int, Int, Int)
   | store(Int, Int, Int)
   | copy_bytes(Int, Int, Int)
@@ -49,6 +50,8 @@ type Step =
 fn Step.written_at(self, line: Int) -> Text {
   match self {
     :move(to, from) => "mov r{to}, r{from}"
+    :move_if(to, some(condition), from) => "cmov r{to}, r{condition}, r{from}"
+    :move_if(to, none, from) => "cmov r{to}, 1, r{from}"
     :shift(to, from, bytes) => "shl r{to}, r{from}, {8 * bytes}"
     :load(to, address, width) => "load{width} r{to}, [{address}]"
     :store(address, from, width) => "store{width} [{address}], r{from}"
@@ -82,7 +85,7 @@ fn random_steps(edit rng: Rng) -> List<Step> {
     (to, from, width) = (rng.below(3), rng.below(4), 1 << rng.below(4))
     size = one_of(edit rng, [0, 1, 9, 24, page, page, 2 * page + 5])
     (at, other) = (random_start(edit rng, max(size, 8)), random_start(edit rng, size))
-    match rng.below(16) {
+    match rng.below(18) {
       0 => steps.push(:move(to, from))
       1 => steps.push(:shift(to, from, rng.below(8)))
       2 | 3 => steps.push(:load(to, at, width))
@@ -95,6 +98,8 @@ fn random_steps(edit rng: Rng) -> List<Step> {
       }
       10 | 11 => steps.extend([Step.free(4 + to), :allocate(4 + to, min(size, page))])
       12 => steps.push(:print(from))
+      13 => steps.push(:move_if(to, rng.below(4), from))
+      14 => steps.push(:move_if(to, none, from))
       else => steps.push(:write(at, size))
     }
   }
@@ -115,11 +120,21 @@ fn Model.lines_at(self, line: Int) -> Lines {
 
 fn set_bytes(count: Int) -> List<Label?> { List<Label?>.filled(count, none) }
 
+// All data is really zero, so a `cmov` on a register keeps the old value, though other garbage in
+// the condition might have brought in the new one.
+fn Model.pass_over(edit self, to: Int, condition: Int, from: Int) {
+  (deciding, offered) = (@registers[condition], @registers[from])
+  top = deciding.filter_map(label => label).last() else return
+  kept = if to == condition { set_bytes(8) } else { @registers[to] }
+  @registers[to] = List.filled_by(8, n => kept[n] else offered[n].map(_ => deciding[n] else top))
+}
+
 // Returns the bytes that the step uses. It's told only where the machine put a new block.
 fn Model.follow(edit self, step: Step, line: Int, machine: Machine) -> List<Label?> {
   here = @lines_at(line)
   match step {
-    :move(to, from) => @registers[to] = @registers[from]
+    :move(to, from) | :move_if(to, none, from) => @registers[to] = @registers[from]
+    :move_if(to, some(condition), from) => @pass_over(to, condition, from)
     :shift(to, from, bytes) => @registers[to] = set_bytes(bytes) + @registers[from][..8 - bytes]
     :load(to, at, width) => @registers[to] = @memory[at..at + width] + set_bytes(8 - width)
     :store(at, from, width) => @memory[at..at + width].copy_from(@registers[from][..width])

@@ -91,6 +91,7 @@ pub fn Plain.step(edit self, lines: [Text], initial: fn(u64) -> u8, block: u64) 
 
   match mnemonic.trim_suffix("{width}") {
     "mov" => answer = y
+    "cmov" => if y != 0 { answer = z }
     "in" => answer = u64.max_value()
     "load" => answer = @read(y +% z, width, initial).load_le64_padded()
     "store" => @put(x +% y, z.le_bytes()[..Int(width)])

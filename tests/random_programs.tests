@@ -22,7 +22,7 @@ fn random_instruction(edit rng: Rng, at: Int, count: Int) -> Text {
   (base, size) = (random_base(edit rng), random_size(edit rng))
   width = pick(edit rng, "1 2 4 8")
   label = "L{if rng.chance(0.1) { rng.below(count) } else { min(count, at + 1 + rng.below(4)) }}"
-  match rng.below(40) {
+  match rng.below(44) {
     0..=13 =>
       "{pick(edit rng, "and and or xor add sub mul div rem shl shr sar eq lt ltu")} {to}, {x}, {y}"
     14 => "mov {to}, {x}"
@@ -38,6 +38,7 @@ fn random_instruction(edit rng: Rng, at: Int, count: Int) -> Text {
     36 => "alloc r4, {size}"
     37 => "call {label}"
     38 => if rng.chance(0.5) { "in {to}" } else { "jump {label}" }
+    39..=42 => "cmov {to}, {x}, {y}"
     else => ["ret", "free r4", "jump r5", "call r5"][rng.below(4)]
   }
 }
