@@ -28,6 +28,7 @@ fn Machine.sprint(edit self, limit: Int) {
         if slots[current.b].unset != 0 { break }
         slots[current.a] = slots[current.b]
       }
+      :move_if => if not move_if_set(current, edit slots) { break }
       :bit_and => if not calculate_set(:bit_and, current, edit slots) { break }
       :bit_or => if not calculate_set(:bit_or, current, edit slots) { break }
       :bit_xor => if not calculate_set(:bit_xor, current, edit slots) { break }
@@ -64,8 +65,8 @@ fn Machine.sprint(edit self, limit: Int) {
       :return_back => after = pop_call(edit @calls, edit slots[stack_pointer].bits) catch _ {
         break
       }
-      :move_if | :halt | :copy_bytes | :fill | :enter | :allocate | :free | :input | :output
-        | :print | :write => break
+      :halt | :copy_bytes | :fill | :enter | :allocate | :free | :input | :output | :print
+        | :write => break
     }
 
     spec now = State { ..start, next: after, slots, calls: @calls, memory: @memory }
@@ -83,6 +84,14 @@ fn Machine.sprint(edit self, limit: Int) {
 }
 
 // Each of these gives false or none, and changes nothing, if the instruction needs `step`.
+
+inline fn move_if_set(current: Instruction, edit slots: [Word]) -> Bool {
+  condition = slots[current.b]
+  chosen = slots[if condition.bits == 0 { current.a } else { current.c }]
+  if (condition.unset | chosen.unset) != 0 { return false }
+  slots[current.a] = chosen
+  true
+}
 
 inline fn calculate_set(operation: Operation, current: Instruction, edit slots: [Word]) -> Bool {
   (x, y) = (slots[current.b], slots[current.c])

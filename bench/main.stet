@@ -19,6 +19,19 @@ const loads: List<Load> = [
       """,
   },
   Load {
+    name: "maximum",
+    source: """
+      mov r1, 0
+      mov r2, 50000000
+      again: mul r3, r2, 0x9e3779b97f4a7c15
+      lt r4, r1, r3
+      cmov r1, r4, r3
+      sub r2, r2, 1
+      bne r2, 0, again
+      print r1
+      """,
+  },
+  Load {
     name: "sieve",
     source: """
       alloc r1, 20000000
