@@ -252,6 +252,7 @@ fn Machine.move_if(edit self, current: Instruction) {
   highest = condition.word.highest()
   kept = if a == b { Value.known(0) } else { @get(a) }
   offered = if c == b and highest.is_power_of_two() { Value.known(highest) } else { @get(c) }
+  proof choosing_gives_the_outcome(@state().choice(current), kept.word, offered.word)
   @put(a, value.choose(condition, kept, offered))
 }
 

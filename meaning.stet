@@ -207,7 +207,7 @@ spec fn State.leads_to(self, given: Instruction, after: State) -> Bool {
   stored = State { ..self, memory: after.memory }
   match given.action() {
     :move => identical(after, @with_slot(given.a, y))
-    :move_if => identical(after, @with_slot(given.a, @choice(given)))
+    :move_if => identical(after, @with_slot(given.a, @choice(given).outcome()))
     :calculate(operation) => identical(after, @with_slot(given.a, word.apply(operation, y, z)))
     :branch(comparison, answer) => {
       is_taken = (word.compute(comparison, x.bits, y.bits) == 1) == answer
@@ -254,18 +254,44 @@ spec fn State.leads_to(self, given: Instruction, after: State) -> Bool {
   }
 }
 
-// What a `cmov` leaves in its register. If that could go either way, a value that's also the
-// condition has the bits that going its way would take.
-spec fn State.choice(self, given: Instruction) -> Word {
-  (held, condition, offered) = @operands(given)
-  if condition.highest() == 0 { return held }
-  if condition.lowest() != 0 { return offered }
+// A `cmov`'s operands, and whether either value is the very register that's the condition.
+spec data Choice {
+  held: Word,
+  condition: Word,
+  offered: Word,
+  holds_condition: Bool,
+  offers_condition: Bool,
+}
 
-  is_one_bit = (condition.unset & (condition.unset -% 1)) == 0
-  if_zero = if given.a == given.b { Word { bits: 0 } } else { held }
-  if_not = if given.c == given.b and is_one_bit { Word { bits: condition.unset } } else { offered }
+spec fn State.choice(self, given: Instruction) -> Choice {
+  Choice {
+    held: @get(given.a),
+    condition: @get(given.b),
+    offered: @get(given.c),
+    holds_condition: given.a == given.b,
+    offers_condition: given.c == given.b,
+  }
+}
+
+// One register holds only one word.
+spec fn Choice.is_consistent(self) -> Bool {
+  (if @holds_condition { @held == @condition }) and if @offers_condition { @offered == @condition }
+}
+
+// What's left in the register. If that could go either way, a value that's also the condition has
+// the bits that going its way would take.
+spec fn Choice.outcome(self) -> Word {
+  opaque
+
+  Word { bits, unset } = @condition
+  if (bits | unset) == 0 { return @held }
+  if (bits & ~unset) != 0 { return @offered }
+
+  is_one_bit = (unset & (unset -% 1)) == 0
+  if_zero = if @holds_condition { Word { bits: 0 } } else { @held }
+  if_not = if @offers_condition and is_one_bit { Word { bits: unset } } else { @offered }
   Word {
-    bits: if condition.bits == 0 { held.bits } else { offered.bits },
+    bits: if bits == 0 { @held.bits } else { @offered.bits },
     unset: if_zero.unset | if_not.unset | (if_zero.bits ^ if_not.bits),
   }
 }

@@ -74,6 +74,68 @@ proof fn results_could_be(operation: Operation, x: Word, y: Word, other_x: Word,
   word.each_rule_covers(operation, x, y, other_x.bits, other_y.bits)
 }
 
+// A bit that a `cmov` leaves set is the same whatever garbage its operands held.
+proof fn no_choice_hides_garbage(choice: Choice, held: u64, condition: u64, offered: u64) {
+  require word.could_be(choice.held, held), word.could_be(choice.offered, offered)
+  require word.could_be(choice.condition, condition), choice.is_consistent()
+  require if choice.holds_condition { held == condition }
+  require if choice.offers_condition { offered == condition }
+
+  claim word.could_be(choice.outcome(), if condition == 0 { held } else { offered }) by {
+    cases condition == 0
+  }
+
+  Word { bits, unset } = choice.condition
+  zero_or_not(choice.condition, condition)
+  if_zero = if choice.holds_condition { Word { bits: 0 } } else { choice.held }
+  if_not = if choice.offers_condition and (unset & (unset -% 1)) == 0 {
+    Word { bits: unset }
+  } else {
+    choice.offered
+  }
+
+  if (bits | unset) != 0 and (bits & ~unset) == 0 {
+    zero_or_not(choice.condition, bits)
+    either_could_be(
+      if_zero,
+      if_not,
+      if bits == 0 { choice.held.bits } else { choice.offered.bits },
+      if condition == 0 { held } else { offered },
+    )
+  }
+}
+
+proof fn zero_or_not(condition: Word, number: u64) {
+  require word.could_be(condition, number)
+
+  spec has_known_one = (condition.bits & ~condition.unset) != 0
+  spec is_one_bit = (condition.unset & (condition.unset -% 1)) == 0
+  claim if (condition.bits | condition.unset) == 0 { number == 0 }
+  claim if has_known_one { number != 0 }
+  claim if not has_known_one and is_one_bit and number != 0 { number == condition.unset }
+}
+
+proof fn either_could_be(a: Word, b: Word, bits: u64, number: u64) {
+  require word.could_be(a, bits) or word.could_be(b, bits)
+  require word.could_be(a, number) or word.could_be(b, number)
+
+  claim word.could_be(Word { bits, unset: a.unset | b.unset | (a.bits ^ b.bits) }, number)
+}
+
+proof fn outcomes_could_be(one: Choice, other: Choice) {
+  require one.holds_condition == other.holds_condition,
+    one.offers_condition == other.offers_condition
+  require one.is_consistent(), other.is_consistent(), word_could_be(one.condition, other.condition)
+  require word_could_be(one.held, other.held), word_could_be(one.offered, other.offered)
+
+  claim word_could_be(one.outcome(), other.outcome())
+
+  no_choice_hides_garbage(one, other.held.bits, other.condition.bits, other.offered.bits)
+  no_choice_hides_garbage(other, other.held.bits, other.condition.bits, other.offered.bits)
+  prove other.outcome().bits
+    == if other.condition.bits == 0 { other.held.bits } else { other.offered.bits }
+}
+
 proof fn quiet_addresses_agree(one: State, other: State, base: u32, offset: u32) {
   require word_could_be(one.get(base), other.get(base))
   require word_could_be(one.get(offset), other.get(offset))
@@ -138,6 +200,12 @@ proof fn quiet_slots_agree(pair: QuietPair, count: Int) {
   }
 
   if given.action() is :calculate(operation) { results_could_be(operation, y, z, other_y, other_z) }
+  if given.action() is :move_if {
+    operands_could_be(one, other, given.a)
+    operands_could_be(one, other, given.b)
+    outcomes_could_be(one.choice(given), other.choice(given))
+  }
+
   if given.action() is :load(width) {
     loads_could_be(
       one.memory,

@@ -1,4 +1,5 @@
-// How single steps add up to a run, and why a warning about an address is deserved.
+// How single steps add up to a run, why a `cmov` gives what it should, and why a warning about an
+// address is deserved.
 part of machine
 
 proof fn no_steps(program: Program, state: State) {
@@ -74,6 +75,17 @@ proof fn traces_join(
     prove identical(whole.states[..m + n], first.states[..m] + second.states[..n])
     prove whole.shows(program, from, to, m + n, earlier + later)
   }
+}
+
+proof fn choosing_gives_the_outcome(choice: Choice, kept: Word, offered: Word) {
+  spec highest = choice.condition.highest()
+  spec is_lone_bit = choice.offers_condition and highest.is_power_of_two()
+
+  require choice.is_consistent()
+  require kept == if choice.holds_condition { Word { bits: 0 } } else { choice.held }
+  require offered == if is_lone_bit { Word { bits: highest } } else { choice.offered }
+
+  claim word.choose(choice.condition, kept, offered) == choice.outcome()
 }
 
 proof fn flipping_moves_the_sum(state: State, base: u32, offset: u32) {
