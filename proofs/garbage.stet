@@ -81,9 +81,7 @@ proof fn no_choice_hides_garbage(choice: Choice, held: u64, condition: u64, offe
   require if choice.holds_condition { held == condition }
   require if choice.offers_condition { offered == condition }
 
-  claim word.could_be(choice.outcome(), if condition == 0 { held } else { offered }) by {
-    cases condition == 0
-  }
+  claim word.could_be(choice.outcome(), if condition == 0 { held } else { offered })
 
   Word { bits, unset } = choice.condition
   zero_or_not(choice.condition, condition)
@@ -131,7 +129,6 @@ proof fn outcomes_could_be(one: Choice, other: Choice) {
   claim word_could_be(one.outcome(), other.outcome())
 
   no_choice_hides_garbage(one, other.held.bits, other.condition.bits, other.offered.bits)
-  no_choice_hides_garbage(other, other.held.bits, other.condition.bits, other.offered.bits)
   prove other.outcome().bits
     == if other.condition.bits == 0 { other.held.bits } else { other.offered.bits }
 }
@@ -201,7 +198,6 @@ proof fn quiet_slots_agree(pair: QuietPair, count: Int) {
 
   if given.action() is :calculate(operation) { results_could_be(operation, y, z, other_y, other_z) }
   if given.action() is :move_if {
-    operands_could_be(one, other, given.a)
     operands_could_be(one, other, given.b)
     outcomes_could_be(one.choice(given), other.choice(given))
   }
