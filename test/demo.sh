@@ -62,3 +62,12 @@ check 1 wide.asm <<'END'
     in bytes 0-63 (64 in all)
 warnings: 1, suppressed: 0, findings: 1
 END
+
+# The maximum of a million bytes, of which only the last was never set.
+save maximum.asm 'alloc r1, 1000000 / fill r1, 7, 999999 / mov r2, 0 / mov r3, 0 / next: load1 r4, [r1+r2] / ltu r5, r3, r4 / cmov r3, r5, r4 / add r2, r2, 1 / bltu r2, 1000000, next / print r3'
+check 1 maximum.asm <<'END'
+1x, first at step 5000005: output depends on unset bits at line 10 (`print r3`) in next
+  from the 1000000-byte block at 0x101000, made at line 1 (`alloc r1, 1000000`)
+warnings: 1, suppressed: 0, findings: 1
+END
+echo 7 | diff - output
