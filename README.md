@@ -99,9 +99,9 @@ a label or a number such as `-7` or `0xff`. An address is `[x]`, `[x+y]` or `[x-
 
 The shadow rules are exact for one instruction on unrelated operands, except that `mul`, `div` and
 `rem` may call too many bits unset. A register may also be both operands of a mask, `xor`, `add`,
-`sub`, a comparison, a branch or an address. Otherwise the rules don't know that two operands hold the
-same garbage, so `xor r1, r1, r1` is set, but the `xor` of a register and its copy isn't, and
-`shr r1, r1, r1` may lead to a false warning.
+`sub`, a comparison, a branch or an address, or any operands of a `cmov`. Otherwise the rules don't know
+that two operands hold the same garbage, so `xor r1, r1, r1` is set, but the `xor` of a register and its
+copy isn't, and `shr r1, r1, r1` may lead to a false warning.
 
 ## What's proved
 Of a whole run (proved.stet, machine.stet and meaning.stet):
@@ -113,6 +113,9 @@ Of a whole run (proved.stet, machine.stet and meaning.stet):
   address, size or output that has an unset bit, apart from the start of a range that's known to be
   empty and the top bit of an address such as `[r1+r1]`. It's called for nothing else, so never for
   what's merely copied or computed with.
+- A `cmov` never warns or faults, and changes only `d`. If the set bits of `c` decide it, `d` gets the
+  chosen value with just that value's shadow. In any case, a bit that it leaves set is the same whatever
+  garbage its operands held.
 - A load or a store warns only if other garbage in its operands' unset bits could really move it.
 - A warning or a fault is made with the instruction that's running, its 8 innermost calls, and whether
   there are more, and a warning with its step. That `run` hands these on unchanged is only tested.
@@ -154,14 +157,14 @@ Where these stop:
 ## What's only tested
 - That a warning names the right frames, blocks and registers. Random programs that move bytes run
   beside a model that labels each byte, memory is compared with a plain list of bytes, and origins in
-  arithmetic are checked by flipping them. NOTES.md gives the two cases where the name can be wrong.
-  The same model checks each one's chain, and the bytes of a `write`.
+  arithmetic and `cmov` are checked by flipping them. NOTES.md gives the two cases where the name can
+  be wrong. The same model checks each one's chain, and the bytes of a `write`.
 - That pausing never changes a report, which warning and source a new finding keeps, the order of new
   findings, and which suppressions are unused. Reports of random programs are compared with a slow,
   plain one, and with those of paused runs. Reading suppressions and printing a report have examples.
 - That a page's origins take space only where they change.
-- That the rules for masks, sums and shifts call no more bits unset than they must, by trying all
-  garbage in small cases.
+- That the rules for masks, sums, shifts and `cmov` call no more bits unset than they must, by trying
+  all garbage in small cases.
 - That the assembler reads a program rightly, and that the arithmetic is right. Random programs run
   beside a plain machine that reads the text itself.
 - That blocks never overlap, what a Fault says, the wording of messages, and the calls that only read
