@@ -105,29 +105,29 @@ copy isn't, and `shr r1, r1, r1` may lead to a false warning.
 
 ## What's proved
 Of a whole run (proved.stet, machine.stet and meaning.stet):
-- If a new machine's run gives no warning, then with any other word for `garbage` it takes as many
-  steps, writes the same output, and halts, pauses or faults just the same.
-- Every register and byte starts out unset. Each instruction then does what meaning.stet says, which
-  is the table above with shadows, whether or not the fast inner loop runs it.
-- `warn` is called, in order, for each branch that the shadow rules leave open, and for each jump,
-  address, size or output that has an unset bit, apart from the start of a range that's known to be
-  empty and the top bit of an address such as `[r1+r1]`. It's called for nothing else, so never for
-  what's merely copied or computed with.
+- If a new machine's run gives no warning, not even a suppressed one, then with any other word for
+  `garbage` it takes as many steps, writes the same output, and halts, pauses or faults just the same.
+- `r0` to `r15` and all of memory start out unset. Each instruction then does what the table above
+  says. meaning.stet spells that out, with the shadows.
+- `warn` is called, in order, for each branch whose comparison is unset, and for each jump target,
+  address, size or output that has an unset bit. Two things don't count, since they can't matter: the
+  start of a range that's known to be empty, and the top bit of `r1` in an address such as `[r1+r1]`.
+- `warn` is called for nothing else, so never for what's merely copied or computed with.
 - A `cmov` never warns or faults, and changes only `d`. If the set bits of `c` decide it, `d` gets the
   chosen value with just that value's shadow. In any case, a bit that it leaves set is the same whatever
   garbage its operands held.
 - A load or a store warns only if other garbage in its operands' unset bits could really move it.
-- A warning or a fault is made with the instruction that's running, its 8 innermost calls, and whether
-  there are more, and a warning with its step. That `run` hands these on unchanged is only tested.
-- The record of a new frame or block is made with those calls too. That it stays with the right bits
-  is only tested.
+- A warning, a fault, a frame and a block are each recorded with the instruction that's running, its 8
+  innermost calls, and whether there are more. That this record reaches you unchanged, and that a
+  warning has the right `step`, is only tested.
 
 Of a report (findings.stet and suppression.stet):
-- Each source of a warning that's added is counted in a finding with its use, instruction, maker and
+- Each source that a warning names is counted in the finding for its use, instruction, maker and
   innermost calls, unless a suppression matches that very source.
-- A finding's count rises by one if it has such a source, however many, and otherwise stays the same.
+- A warning adds one to each of those findings, however many of its sources belong there, and changes
+  no other finding.
 - Findings keep their order and their first warning.
-- A warning counts as suppressed exactly if a suppression matches each of its sources.
+- A warning counts as suppressed exactly if none of its sources is left unsuppressed.
 
 Of memory (memory.stet and shadow.stet):
 - A load, a store, a copy or a fill moves each bit with its shadow, even if ranges overlap or cross
@@ -140,19 +140,22 @@ Of one operation (proved.stet, value.stet and program.stet):
   unset bits held.
 - A bit that's masked by a known zero in `and`, or a known one in `or`, is set.
 - Set operands give a set result.
-- A comparison is called unset only if some garbage in its operands, taken as unrelated, makes it
-  true and other garbage makes it false.
-- Keeping origins changes neither a result nor its shadow.
-- The assembler's rewriting of an instruction that has the same register twice keeps its answer.
+- A comparison is called unset only if garbage could make it true and could make it false, supposing
+  that each operand has garbage of its own.
+- Tracking where bits came from changes neither a result nor its shadow.
+- When the assembler simplifies an instruction that has the same register twice, such as
+  `xor r1, r1, r1`, the answer stays the same.
 
 Where these stop:
-- They start from the assembled instructions and not from the text, and say nothing of which
-  origin a bit has. Those of a report start from the suppressions as they were read.
-- They take the arithmetic of `compute` in word.stet as given, and the allocator's answers.
-- They're about calls that return. Indexes and sums inside the package are checked at run time where
-  the compiler couldn't prove them, and so is the rule that each unset bit of a result gets an origin.
-- `run` is proved with the closures that this project gives it, such as one that collects warnings
-  and one that fails.
+- Which sources a warning names is only tested, and it may not name them all: a bit that several
+  origins reach is blamed on just one. If you suppress that one, the others are hidden with it. So a
+  suppression can hide a bug that it doesn't match (REVIEWS.md has an example).
+- Reading the text of a program or of suppressions is only tested. So are the arithmetic itself
+  (`compute` in word.stet), and the allocator's choice of where a block goes and whether it fits.
+- It isn't proved that the package never panics. Some of its indexes and sums are checked at run time,
+  and so is the rule that each unset bit of a result gets an origin.
+- `run` is proved for the `warn` functions that this project passes it, such as one that collects
+  warnings and one that fails, and not for every possible one.
 
 ## What's only tested
 - That a warning names the right frames, blocks and registers. Random programs that move bytes run
