@@ -27,3 +27,59 @@ block() { sed -n "/^\`\`\`$1\$/,/^\`\`\`\$/{/^\`\`\`\$/q;/^\`\`\`/!p}" README.md
 
 block stet > "$work/readme.stet"
 { block text; echo; } | check readme "$work/readme.stet"
+
+# An importer proves `run` again for each `warn` that it passes, so this one has several kinds.
+cat > "$work/stopping.stet" <<'END'
+import local/bittracker { Machine, Options, Report, Warning }
+
+const source = """
+  main:   call legacy
+          load8 r2, [r1]
+          print r2
+          print r3
+          print r4
+          print r5
+          free 1
+  legacy: alloc r1, 8
+          ret
+  """
+
+data Stop { step: Int }
+
+fn check(edit report: Report, warning: Warning) {
+  report.add(warning)
+  if not report.findings().is_empty() { fail Stop { step: warning.step } }
+}
+
+fn main() {
+  var machine = Machine.new(bittracker.assemble(source), Options { garbage: 7 })
+  var report = Report.new("* * legacy", depth: 1)
+  loop {
+    _ = machine.run(warning => check(edit report, warning), max_steps: 2) catch Stop(stop) {
+      Console.print("stopped at step {stop.step}")
+      break
+    }
+  }
+
+  _ = machine.run(warning => Console.print("told of step {warning.step}"), max_steps: 1)
+  _ = machine.run(_ => {}) catch fault {
+    Console.print("{fault}")
+    :halted
+  }
+
+  Console.print("{report.warning_count} {report.suppressed_count} {report.unused_suppressions()}")
+  Console.print("{machine.register(2).bits} {machine.byte_at(0)?.unset else 0}")
+  Console.print("{machine.mixed_page_count()} {machine.next_line() else 0}")
+  Console.print("{machine.take_output().size}")
+}
+END
+
+check stopping "$work/stopping.stet" <<'END'
+stopped at step 6
+told of step 7
+no block starts at 0x1, at line 7 (`free 1`) in main
+2 1 []
+7 255
+0 0
+8
+END
