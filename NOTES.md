@@ -20,6 +20,7 @@
 9. Pausing a run never changes its report.
 10. Repeating the same calls and warnings doesn't take ever more memory.
 11. A `cmov` itself never warns and never faults.
+12. A program that imports the package can be released, with no claim or proof of its own.
 
 ## Other rules
 - A comparison that the set bits already decide is quiet. So comparing `1???` with zero is quiet, and

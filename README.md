@@ -170,6 +170,8 @@ Where these stop:
   all garbage in small cases.
 - That the assembler reads a program rightly, and that the arithmetic is right. Random programs run
   beside a plain machine that reads the text itself.
+- That a program which imports the package can be released. Its release proves some of these claims
+  again, so none of them needs a saved proof. slow/release.sh releases two, with an empty cache.
 - That blocks never overlap, what a Fault says, the wording of messages, and the calls that only read
   a machine, such as `byte_at`.
 

@@ -374,6 +374,9 @@ fn Machine.address(edit self, base: u32, offset: u32, width: Width) -> Size fail
     value.apply(:add, @get(base), @get(offset))
   }
 
+  proof sums_keep_doubt(x, y)
+  prove sum.word.bits == x.bits +% y.bits
+  prove (sum.word.unset == 0) == (@state().unset_in_address(base, offset) == 0)
   address = @use(:address, sum)
   @inside_memory(address, u64(width))
 }

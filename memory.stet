@@ -212,7 +212,7 @@ fn doubled(low: Value, width: Width) -> Value {
   claim result.word == Word { bits: low.word.bits | high.bits, unset: low.word.unset | high.unset }
 
   proof parts_apart(low.word, high)
-  prove (low.word.highest() & high.highest()) == 0
+  proof raising_clears_the_way(low.word, width)
   value.apply(:bit_or, low, low.shifted(:shift_left, 8 * width))
 }
 

@@ -28,6 +28,14 @@ proof fn bytes_could_be(one: Word, other: Word) {
   claim word_could_be(one, other) == every n in 0..8 { word_could_be(one.byte(n), other.byte(n)) }
 }
 
+proof fn unset_bytes_could_be(one: Memory, other: Memory, at: Int) {
+  spec unset = Word { bits: one.byte(at).bits, unset: 0xff }
+  claim word_could_be(unset, other.byte(at))
+  claim word_could_be(unset, Word { bits: other.byte(at).bits, unset: 0xff })
+
+  prove one.byte(at).bits <= 0xff and other.byte(at).bits <= 0xff
+}
+
 proof fn set_bits_agree(one: Word, other: Word) {
   require word_could_be(one, other)
 
@@ -146,7 +154,7 @@ proof fn quiet_addresses_agree(one: State, other: State, base: u32, offset: u32)
 proof fn quiet_decisions_agree(one: State, other: State, given: Instruction) {
   require one.could_be(other), one.uses(given).is_empty()
 
-  claim one.decides_as(other, given)
+  claim one.decides_as(other, given) by { cases given.action() }
 
   operands_could_be(one, other, given.a)
   operands_could_be(one, other, given.b)
@@ -237,7 +245,7 @@ proof fn quiet_memories_agree(pair: QuietPair, count: Int) {
 
   claim memory_could_be(pair.after.memory, pair.other_after.memory) by { cases pair.given.action() }
 
-  QuietPair { given, one, other, .. } = pair
+  QuietPair { given, one, other, after, other_after } = pair
   operands_could_be(one, other, given.b)
   operands_could_be(one, other, given.c)
   bytes_could_be(one.get(given.b), other.get(given.b))
@@ -247,7 +255,15 @@ proof fn quiet_memories_agree(pair: QuietPair, count: Int) {
       Word { bits: one.memory.byte(at).bits, unset: 0xff },
       Word { bits: other.memory.byte(at).bits, unset: 0xff },
     )
+  } by {
+    unset_bytes_could_be(one.memory, other.memory, at)
   }
+
+  if given.action() is :store(_) { prove memory_could_be(after.memory, other_after.memory) }
+  if given.action() is :copy_bytes { prove memory_could_be(after.memory, other_after.memory) }
+  if given.action() is :fill { prove memory_could_be(after.memory, other_after.memory) }
+  if given.action() is :enter { prove memory_could_be(after.memory, other_after.memory) }
+  if given.action() is :allocate { prove memory_could_be(after.memory, other_after.memory) }
 }
 
 proof fn quiet_effects_agree(pair: QuietPair, count: Int) {
@@ -383,8 +399,13 @@ pub proof fn fresh_machines_agree(
   claim one.state().could_be(other.state())
 
   prove every at in 0..one.memory.size {
-    other.memory.byte(at).bits <= 0xff and one.memory.byte(at).bits <= 0xff
+    word_could_be(one.memory.byte(at), other.memory.byte(at))
+  } by {
+    unset_bytes_could_be(one.memory, other.memory, at)
   }
+
+  prove every slot in 0..register_count { word_could_be(one.slots[slot], other.slots[slot]) }
+  prove every held: Word { word_could_be(held, held) }
 
   prove every slot in first_constant..one.slots.size {
     one.slots[slot] == Word { bits: program.constants[slot - first_constant] }

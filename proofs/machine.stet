@@ -88,6 +88,12 @@ proof fn choosing_gives_the_outcome(choice: Choice, kept: Word, offered: Word) {
   claim word.choose(choice.condition, kept, offered) == choice.outcome()
 }
 
+proof fn sums_keep_doubt(x: Word, y: Word) {
+  claim (word.apply(:add, x, y).unset == 0) == ((x.unset | y.unset) == 0)
+  claim (x.raised(1).unset == 0) == ((x.unset & ~word.sign_bit) == 0)
+  claim x.raised(1).bits == x.bits +% x.bits
+}
+
 proof fn flipping_moves_the_sum(state: State, base: u32, offset: u32) {
   require state.unset_in_address(base, offset) != 0
 

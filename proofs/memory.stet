@@ -53,6 +53,23 @@ proof fn parts_apart(a: Word, b: Word) {
   }
 }
 
+proof fn raising_clears_the_way(low: Word, width: Width) {
+  require width <= 4, low.highest() <= mask_of(width)
+
+  spec high = low.raised(8 * width)
+  claim (low.highest() & high.highest()) == 0
+
+  prove (low.highest() & ~mask_of(width)) == 0 by bits
+  prove (high.highest() & mask_of(width)) == 0 by bits
+  parted_by(mask_of(width), low.highest(), high.highest())
+}
+
+proof fn parted_by(mask: u64, inside: u64, outside: u64) {
+  require (inside & ~mask) == 0, (outside & mask) == 0
+
+  claim (inside & outside) == 0
+}
+
 proof fn halves_join(low: Word, high: Word, skip: Int, width: Width) {
   require 0 <= skip < 8, skip + width > 8
 
@@ -141,6 +158,45 @@ proof fn byte_after_store(kept: Word, ahead: Int, skip: Int, width: Width, store
   spec place = 8 * ahead + n - skip
   claim word_after_store(kept, ahead, skip, width, stored).byte(n)
     == if 0 <= place < width { stored.byte(place) } else { kept.byte(n) }
+
+  if ahead == 0 {
+    raised_bytes(stored, skip, width, n)
+    blended_bytes(kept, mask_of(width) <<% (8 * skip), stored.raised(8 * skip), n)
+  } else if ahead == 1 and skip + width > 8 {
+    lowered_bytes(stored, skip, width, n)
+    blended_bytes(kept, mask_of(width) >> (64 - 8 * skip), stored.lowered(64 - 8 * skip), n)
+  }
+}
+
+spec fn byte_of(mask: u64, n: Int) -> u64 { Word { bits: mask }.byte(n).bits }
+
+proof fn blended_bytes(kept: Word, mask: u64, put: Word, n: Int) {
+  require 0 <= n < 8
+
+  claim if byte_of(mask, n) == 0 { blended(kept, mask, put).byte(n) == kept.byte(n) } by { cases n }
+  claim if byte_of(mask, n) == 0xff { blended(kept, mask, put).byte(n) == put.byte(n) } by {
+    cases n
+  }
+}
+
+proof fn raised_bytes(stored: Word, skip: Int, width: Width, n: Int) {
+  require 0 <= skip < 8, 0 <= n < 8
+
+  claim byte_of(mask_of(width) <<% (8 * skip), n)
+    == if skip <= n < skip + width { 0xff } else { 0 } by bits
+  claim if skip <= n { stored.raised(8 * skip).byte(n) == stored.byte(n - skip) } by { cases skip }
+}
+
+proof fn lowered_bytes(stored: Word, skip: Int, width: Width, n: Int) {
+  require 0 < skip < 8, 0 <= n < 8
+
+  claim byte_of(mask_of(width) >> (64 - 8 * skip), n)
+    == if 8 + n < skip + width { 0xff } else { 0 } by bits
+  claim if n < skip {
+    stored.lowered(64 - 8 * skip).byte(n) == stored.byte(8 + n - skip)
+  } by {
+    cases skip
+  }
 }
 
 spec fn unset_of(state: Uniform) -> u64 {

@@ -230,6 +230,15 @@ pub proof fn set_operands_stay_set(operation: Operation, a: Word, b: Word) {
   claim if (a.unset | b.unset) == 0 {
     apply(operation, a, b) == Word { bits: compute(operation, a.bits, b.bits) }
   } by {
+    prove a.lowest() == a.bits and a.highest() == a.bits
+    prove b.lowest() == b.bits and b.highest() == b.bits
+    if operation is :divide { prove unset_in_quotient(a, b) == 0 }
+    if operation is :add { prove unset_in_sum(a, b) == 0 }
+    if operation is :subtract { prove unset_in_difference(a, b) == 0 }
+    if operation is :shift_left | :shift_right | :shift_signed {
+      prove unset_in_shift(operation, a, b) == 0
+    }
+
     cases operation
   }
 }

@@ -1,6 +1,6 @@
 #!/bin/sh
 # Releases programs that import the package, each in a new project and with an empty cache.
-# It takes minutes, so the gate doesn't run it. Run it from the project's top.
+# It takes about a minute, so the gate doesn't run it. Run it from the project's top.
 set -eu
 
 package=$(pwd)
