@@ -375,7 +375,6 @@ fn Machine.address(edit self, base: u32, offset: u32, width: Width) -> Size fail
   }
 
   proof sums_keep_doubt(x, y)
-  prove sum.word.bits == x.bits +% y.bits
   prove (sum.word.unset == 0) == (@state().unset_in_address(base, offset) == 0)
   address = @use(:address, sum)
   @inside_memory(address, u64(width))

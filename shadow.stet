@@ -158,13 +158,6 @@ inline fn Shadow.unshare(edit self, page: Int) {
   if shared <= all_unset {
     own = @copy_of(shared)
     prove is_own(own) and own < @pool.size and @pool[own] == (old @pool)[shared]
-    prove every entry in @pages {
-      entry.shadow != own
-        and entry.shadow < @pool.size
-        and @pool[entry.shadow] == (old @pool)[entry.shadow]
-    }
-
-    prove @are_spare(@spare_set, 0) and not @spare_set.has(own)
     prove @are_spare(@spare_unset, all_bits) and not @spare_unset.has(own)
     @pages[page].shadow = own
   }

@@ -32,8 +32,6 @@ proof fn unset_bytes_could_be(one: Memory, other: Memory, at: Int) {
   spec unset = Word { bits: one.byte(at).bits, unset: 0xff }
   claim word_could_be(unset, other.byte(at))
   claim word_could_be(unset, Word { bits: other.byte(at).bits, unset: 0xff })
-
-  prove one.byte(at).bits <= 0xff and other.byte(at).bits <= 0xff
 }
 
 proof fn set_bits_agree(one: Word, other: Word) {
@@ -137,8 +135,6 @@ proof fn outcomes_could_be(one: Choice, other: Choice) {
   claim word_could_be(one.outcome(), other.outcome())
 
   no_choice_hides_garbage(one, other.held.bits, other.condition.bits, other.offered.bits)
-  prove other.outcome().bits
-    == if other.condition.bits == 0 { other.held.bits } else { other.offered.bits }
 }
 
 proof fn quiet_addresses_agree(one: State, other: State, base: u32, offset: u32) {
@@ -198,17 +194,9 @@ proof fn quiet_slots_agree(pair: QuietPair, count: Int) {
   (_, y, z) = one.operands(given)
   (_, other_y, other_z) = other.operands(given)
   prove every held: Word { word_could_be(held, held) }
-  prove every held: Word {
-    every also: Word {
-      if held.bits == also.bits { word_could_be(held, also) }
-    }
-  }
 
   if given.action() is :calculate(operation) { results_could_be(operation, y, z, other_y, other_z) }
-  if given.action() is :move_if {
-    operands_could_be(one, other, given.b)
-    outcomes_could_be(one.choice(given), other.choice(given))
-  }
+  if given.action() is :move_if { outcomes_could_be(one.choice(given), other.choice(given)) }
 
   if given.action() is :load(width) {
     loads_could_be(
@@ -243,9 +231,9 @@ proof fn loads_could_be(
 proof fn quiet_memories_agree(pair: QuietPair, count: Int) {
   require pair.is_valid(count)
 
-  claim memory_could_be(pair.after.memory, pair.other_after.memory) by { cases pair.given.action() }
+  claim memory_could_be(pair.after.memory, pair.other_after.memory)
 
-  QuietPair { given, one, other, after, other_after } = pair
+  QuietPair { given, one, other, .. } = pair
   operands_could_be(one, other, given.b)
   operands_could_be(one, other, given.c)
   bytes_could_be(one.get(given.b), other.get(given.b))
@@ -256,14 +244,9 @@ proof fn quiet_memories_agree(pair: QuietPair, count: Int) {
       Word { bits: other.memory.byte(at).bits, unset: 0xff },
     )
   } by {
+    // It's true without this, but only found by a long search.
     unset_bytes_could_be(one.memory, other.memory, at)
   }
-
-  if given.action() is :store(_) { prove memory_could_be(after.memory, other_after.memory) }
-  if given.action() is :copy_bytes { prove memory_could_be(after.memory, other_after.memory) }
-  if given.action() is :fill { prove memory_could_be(after.memory, other_after.memory) }
-  if given.action() is :enter { prove memory_could_be(after.memory, other_after.memory) }
-  if given.action() is :allocate { prove memory_could_be(after.memory, other_after.memory) }
 }
 
 proof fn quiet_effects_agree(pair: QuietPair, count: Int) {
@@ -404,11 +387,5 @@ pub proof fn fresh_machines_agree(
     unset_bytes_could_be(one.memory, other.memory, at)
   }
 
-  prove every slot in 0..register_count { word_could_be(one.slots[slot], other.slots[slot]) }
   prove every held: Word { word_could_be(held, held) }
-
-  prove every slot in first_constant..one.slots.size {
-    one.slots[slot] == Word { bits: program.constants[slot - first_constant] }
-      and other.slots[slot] == one.slots[slot]
-  }
 }

@@ -59,15 +59,7 @@ proof fn raising_clears_the_way(low: Word, width: Width) {
   spec high = low.raised(8 * width)
   claim (low.highest() & high.highest()) == 0
 
-  prove (low.highest() & ~mask_of(width)) == 0 by bits
   prove (high.highest() & mask_of(width)) == 0 by bits
-  parted_by(mask_of(width), low.highest(), high.highest())
-}
-
-proof fn parted_by(mask: u64, inside: u64, outside: u64) {
-  require (inside & ~mask) == 0, (outside & mask) == 0
-
-  claim (inside & outside) == 0
 }
 
 proof fn halves_join(low: Word, high: Word, skip: Int, width: Width) {
@@ -184,7 +176,7 @@ proof fn raised_bytes(stored: Word, skip: Int, width: Width, n: Int) {
 
   claim byte_of(mask_of(width) <<% (8 * skip), n)
     == if skip <= n < skip + width { 0xff } else { 0 } by bits
-  claim if skip <= n { stored.raised(8 * skip).byte(n) == stored.byte(n - skip) } by { cases skip }
+  claim if skip <= n { stored.raised(8 * skip).byte(n) == stored.byte(n - skip) }
 }
 
 proof fn lowered_bytes(stored: Word, skip: Int, width: Width, n: Int) {
@@ -194,8 +186,6 @@ proof fn lowered_bytes(stored: Word, skip: Int, width: Width, n: Int) {
     == if 8 + n < skip + width { 0xff } else { 0 } by bits
   claim if n < skip {
     stored.lowered(64 - 8 * skip).byte(n) == stored.byte(8 + n - skip)
-  } by {
-    cases skip
   }
 }
 
