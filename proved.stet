@@ -1,6 +1,7 @@
 // Laws of a whole run, and of the shadow rules. This file is only here for its proofs.
 import ./machine { Machine, Options, Status }
 import ./program { Program }
+import ./reach { Calculation, Change }
 import ./report { Use }
 import ./word { Operation, Word, apply, compute, could_be }
 
@@ -61,7 +62,20 @@ pub proof fn set_bits_ignore_garbage(operation: Operation, a: Word, b: Word, x: 
   word.each_rule_covers(operation, a, b, x, y)
 }
 
-// None is made up, either.
+// Nor is a source lost: other garbage in some of an operand's bits changes only the bits that they
+// reach. Products, divisions and shifts by an unset amount are left to tests.
+pub proof fn garbage_stays_within_reach(operation: Operation, a: Word, b: Word, change: Change) {
+  require operation is not :multiply | :divide | :remainder
+  require if operation is :shift_left | :shift_right | :shift_signed { b.unset == 0 }
+  require change.fits(a, b)
+
+  spec given = Calculation { operation, a, b, unset: apply(operation, a, b).unset }
+  claim reach.is_within(change.effect(operation), given.reach(change.side, change.bits))
+
+  reach.each_rule_covers(given, change)
+}
+
+// No uncertainty is made up.
 pub proof fn set_operands_give_a_set_result(operation: Operation, x: u64, y: u64) {
   claim apply(operation, Word { bits: x }, Word { bits: y })
     == Word { bits: compute(operation, x, y), unset: 0 }

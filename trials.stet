@@ -25,8 +25,7 @@ pub type Trials { operation: Operation, trials: List<Trial> }
 type Trial { operands: [u64; 2], flips: [u64; 2], answer: u64 }
 
 pub fn Trials.new(operation: Operation, a: Word, b: Word) -> Trials {
-  has_few = a.unset.count_ones() + b.unset.count_ones() <= few_bits
-  choices = if has_few { every_flip([a.unset, b.unset]) } else { samples }
+  choices = if have_few_unset(a, b) { every_flip([a.unset, b.unset]) } else { samples }
   trials = choices.map(flips => {
     operands = [a.highest() ^ (flips[0] & a.unset), b.highest() ^ (flips[1] & b.unset)]
     Trial { operands, flips, answer: compute(operation, operands[0], operands[1]) }
@@ -45,6 +44,26 @@ pub fn Trials.vary(edit self, side: Side, bits: u64) -> u64 {
   }
 
   changed
+}
+
+// Every bit of a result that some of an operand's unset bits can change, or none if there's too
+// much garbage to try it all.
+pub fn all_changed_by(operation: Operation, a: Word, b: Word, side: Side, bits: u64) -> u64? {
+  if not have_few_unset(a, b) { return none }
+
+  var changed: u64 = 0
+  for flips in every_flip([a.unset, b.unset]) {
+    var operands = [a.bits ^ flips[0], b.bits ^ flips[1]]
+    answer = compute(operation, operands[0], operands[1])
+    operands[Int(side)] &= ~bits
+    changed |= answer ^ compute(operation, operands[0], operands[1])
+  }
+
+  changed
+}
+
+fn have_few_unset(a: Word, b: Word) -> Bool {
+  a.unset.count_ones() + b.unset.count_ones() <= few_bits
 }
 
 fn every_flip(unset: [u64; 2]) -> List<[u64; 2]> {

@@ -1,5 +1,6 @@
 // A word that also knows where each of its unset bits came from.
 import ./chain { Chain }
+import ./reach { moved_by }
 import ./trials { Side, Trials }
 import ./word { Operation, Word, compute }
 
@@ -109,23 +110,6 @@ fn trace_blame(operation: Operation, a: Value, b: Value, unset: u64) -> Blame {
 fn with_carries(bits: u64, sources: u64) -> u64 {
   gaps = ~sources
   bits | (((((bits <<% 1) & gaps) +% gaps) ^ gaps) & gaps)
-}
-
-// The bits of a shift's result that may change when one of these unset bits of its amount flips.
-fn moved_by(bits: u64, shift: Operation, a: Word, amount: Word) -> u64 {
-  var moved: u64 = 0
-  for flip in [u64(1), 2, 4, 8, 16, 32] {
-    if (bits & flip) == 0 { continue }
-    for places in 0..64 {
-      (from, to) = (u64(places), u64(places) ^ flip)
-      if ((from ^ amount.bits) & ~amount.unset & 63) != 0 { continue }
-      sign_both_times = compute(shift, word.sign_bit, from) & compute(shift, word.sign_bit, to)
-      moved |= compute(shift, a.bits, from) ^ compute(shift, a.bits, to)
-      moved |= compute(shift, a.unset, from) & ~sign_both_times
-    }
-  }
-
-  moved
 }
 
 // The most significant unset bit can always swing a comparison that's open. A lower one may not.

@@ -142,7 +142,7 @@ fn unset_in_remainder(a: Word, b: Word) -> u64 {
   up_to_top_bit(if b.lowest() == 0 { a.highest() } else { min(a.highest(), b.highest() - 1) })
 }
 
-fn up_to_top_bit(n: u64) -> u64 {
+pub fn up_to_top_bit(n: u64) -> u64 {
   if n == 0 { 0 } else { all_bits >> n.leading_zeros() }
 }
 

@@ -72,7 +72,7 @@ proof fn subsets_chain(inner: u64, middle: u64, outer: u64) {
   claim (inner & ~outer) == 0
 }
 
-proof fn shift_moves_garbage(shift: Operation, a: Word, x: u64, places: Int) {
+pub proof fn shift_moves_garbage(shift: Operation, a: Word, x: u64, places: Int) {
   require shift is :shift_left | :shift_right | :shift_signed
   require could_be(a, x), 0 <= places < 64
 
