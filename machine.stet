@@ -253,7 +253,18 @@ fn Machine.move_if(edit self, current: Instruction) {
   kept = if a == b { Value.known(0) } else { @get(a) }
   offered = if c == b and highest.is_power_of_two() { Value.known(highest) } else { @get(c) }
   proof choosing_gives_the_outcome(@state().choice(current), kept.word, offered.word)
-  @put(a, value.choose(condition, kept, offered))
+
+  // Nor can the condition change anything if both values are one register. If it's the offered one,
+  // each of its bits is copied, and the rest only matter where they replace a one.
+  swayed = if c == b {
+    kept.word.highest() | offered.word.lowest()
+  } else if a == c {
+    0
+  } else {
+    word.all_bits
+  }
+
+  @put(a, value.choose(condition, kept, offered, swayed))
 }
 
 // Gives up a value's shadow to make a decision with it, and warns if any of it is unset.

@@ -1,6 +1,7 @@
 // A word that also knows where each of its unset bits came from.
 import ./chain { Chain }
-import ./reach { moved_by }
+import ./reach { Calculation, moved_by }
+import ./suspects
 import ./trials { Side, Trials }
 import ./word { Operation, Word, compute }
 
@@ -12,8 +13,12 @@ pub type Origin = register(u8) | unreserved | frame(Reservation) | block(Reserva
 
 pub data Share { bits: u64, origin: Origin }
 
-// The shares of a word don't overlap, and cover all of its unset bits.
-pub type Blame = one(Origin) | several(Frozen<List<Share>>)
+// The shares of a word don't overlap, and cover all of its unset bits. They say whom to name. If
+// origins with different makers reach the same bit, the word is `mixed`, and has suspects too.
+pub type Blame =
+  | one(Origin)
+  | several(Frozen<List<Share>>)
+  | mixed(shares: Frozen<List<Share>>, suspects: Frozen<List<Share>>)
 
 // The blame means nothing for bits that are set.
 pub data Value { word: Word, blame: Blame }
@@ -27,6 +32,49 @@ pub fn Value.shares(self) -> List<Share> {
   take blend.shares
 }
 
+inline fn Value.each_share(self, visit: fn(Origin, u64)) {
+  if @word.unset == 0 { return }
+  match @blame {
+    :one(origin) => visit(origin, @word.unset)
+    :several(shares) | :mixed(shares, _) => for share in shares.value {
+      bits = share.bits & @word.unset
+      if bits != 0 { visit(share.origin, bits) }
+    }
+  }
+}
+
+pub inline fn Value.is_mixed(self) -> Bool { @word.unset != 0 and @blame is :mixed(_, _) }
+
+// The origins of its shares, and then any others that may reach its unset bits. Each is listed
+// once, with all the bits that it may reach.
+pub fn Value.suspects(self) -> List<Share> {
+  var reached = Map<Origin, u64>()
+  for share in @shares() + @suspects_after(bits => bits) {
+    reached.get_or_insert(share.origin, 0) |= share.bits
+  }
+
+  reached.map((origin, bits) => Share { bits, origin })
+}
+
+// The suspects for a result, as suspects.stet keeps them. `reach` is as for `Blend.add`.
+fn Value.suspects_after(self, reach: fn(u64) -> u64) -> List<Share> {
+  var found = if @blame is :mixed(_, all) { copy all.value } else { suspects.of(@shares()) }
+
+  // Neighbors often have the same bits.
+  var bits: u64 = 0, reached: u64 = 0
+  for edit suspect in found {
+    if (suspect.bits & @word.unset) != bits {
+      bits = suspect.bits & @word.unset
+      reached = reach(bits)
+    }
+
+    suspect.bits = reached
+  }
+
+  found.retain(suspect => suspect.bits != 0)
+  found
+}
+
 // Keeps the bits in the mask, and makes the others known zeros.
 pub fn Value.masked(take self, mask: u64) -> Value {
   Value { word: Word { bits: @word.bits & mask, unset: @word.unset & mask }, blame: take @blame }
@@ -38,7 +86,7 @@ pub inline fn Value.shifted(take self, shift: Operation, places: Int) -> Value {
     == if shift is :shift_left { @word.raised(places) } else { @word.lowered(places) }
 
   if places == 0 { return self }
-  if @blame is :several(_) { return apply(shift, self, Value.known(u64(places))) }
+  if @blame is not :one(_) { return apply(shift, self, Value.known(u64(places))) }
 
   moved = Word {
     bits: compute(shift, @word.bits, u64(places)),
@@ -68,12 +116,20 @@ pub inline fn apply(operation: Operation, a: Value, b: Value) -> Value {
 }
 
 // The chosen value's unset bits keep their origins, and any others are the condition's doing.
-pub fn choose(condition: Value, kept: Value, offered: Value) -> Value {
+// `swayed` has the bits that the condition can change, other than by being one of the values.
+pub fn choose(condition: Value, kept: Value, offered: Value, swayed: u64) -> Value {
   claim result.word == word.choose(condition.word, kept.word, offered.word)
 
   answer = word.choose(condition.word, kept.word, offered.word)
   chosen = if condition.word.bits == 0 { kept } else { offered }
-  if answer == chosen.word { return chosen }
+  is_decided = condition.word.unset == 0 or condition.word.lowest() != 0
+  if is_decided or answer.unset == 0 { return Value { word: answer, blame: chosen.blame } }
+
+  if condition.blame is :one(origin)
+      and kept.is_only_from(origin)
+      and offered.is_only_from(origin) {
+    return Value { word: answer, blame: :one(origin) }
+  }
 
   var blend = Blend { unclaimed: answer.unset }
   blend.add(chosen, bits => bits)
@@ -81,10 +137,21 @@ pub fn choose(condition: Value, kept: Value, offered: Value) -> Value {
   // The other value may be a copy of the condition, and then its bits answer for themselves.
   blend.add(condition, bits => bits & (kept.word.unset | offered.word.unset))
   blend.add(condition, bits => everything_if_top(bits, condition.word.unset))
-  Value { word: answer, blame: blend.blame() }
+  in_values =
+    suspects.merged(kept.suspects_after(bits => bits), offered.suspects_after(bits => bits))
+  in_condition = condition.suspects_after(_ => swayed & answer.unset)
+  Value {
+    word: answer,
+    blame: blend.blame_with(suspects.merged(in_values, in_condition), kept, offered),
+  }
 }
 
-// Blames each unset bit of a result on an unset bit that reaches it. If several do, one is chosen.
+fn Value.is_only_from(self, origin: Origin) -> Bool {
+  @word.unset == 0 or @blame is :one(only) and only == origin
+}
+
+// Blames each unset bit of a result on an unset bit that reaches it. If several do, one is chosen,
+// and all are kept as suspects.
 fn trace_blame(operation: Operation, a: Value, b: Value, unset: u64) -> Blame {
   var blend = Blend { unclaimed: unset }
   blend.shares.reserve(2)  // Shares are large, and there are seldom more.
@@ -103,7 +170,38 @@ fn trace_blame(operation: Operation, a: Value, b: Value, unset: u64) -> Blame {
     :equal | :less | :below => blend.add_both(a, b, bits => everything_if_top(bits, either))
   }
 
-  blend.blame()
+  given = Calculation { operation, a: a.word, b: b.word, unset }
+  if stay_apart(given, a, b) { return blend.blame() }
+
+  in_a = a.suspects_after(bits => given.reach(:left, bits))
+  in_b = b.suspects_after(bits => given.reach(:right, bits))
+  blend.blame_with(suspects.merged(in_a, in_b), a, b)
+}
+
+// A quick test that each bit of a result is reached by just the origin that it's blamed on.
+inline fn stay_apart(given: Calculation, a: Value, b: Value) -> Bool {
+  if a.is_mixed() or b.is_mixed() { return false }
+
+  match given.operation {
+    :bit_and | :bit_or | :bit_xor => (a.word.unset & b.word.unset & given.unset) == 0
+    :shift_left | :shift_right | :shift_signed if b.word.unset == 0 => true
+    :multiply | :divide | :remainder if b.word.is_known_power_of_two() => true
+
+    // A trial may blame a bit on an origin that can't reach it.
+    :multiply | :divide | :remainder => false
+    else => {
+      var seen: u64 = 0, shared: u64 = 0
+      for side in Side.all {
+        (if side is :left { a } else { b }).each_share((_, bits) => {
+          reached = given.reach(side, bits)
+          shared |= seen & reached
+          seen |= reached
+        })
+      }
+
+      shared == 0
+    }
+  }
 }
 
 // A carry out of one of `bits` answers for what's above it, up to the next of the `sources`.
@@ -122,13 +220,8 @@ type Blend { unclaimed: u64, shares: List<Share> = [] }
 
 // `reach` takes some of the operand's unset bits, and returns the result's bits that they reach.
 fn Blend.add(edit self, operand: Value, reach: fn(u64) -> u64) {
-  if operand.word.unset == 0 or @unclaimed == 0 { return }
-  match operand.blame {
-    :one(origin) => @give(origin, reach(operand.word.unset))
-    :several(shares) => for share in shares.value {
-      bits = share.bits & operand.word.unset
-      if bits != 0 { @give(share.origin, reach(bits)) }
-    }
+  if @unclaimed != 0 {
+    operand.each_share((origin, bits) => @give(origin, reach(bits)))
   }
 }
 
@@ -172,4 +265,19 @@ fn Blend.blame(take self) -> Blame {
   }
 
   if @shares.size == 1 { :one(@shares[0].origin) } else { :several(Frozen.of(take @shares)) }
+}
+
+// The same for a result that these suspects reach.
+fn Blend.blame_with(take self, reaching: [Share], a: Value, b: Value) -> Blame {
+  all = suspects.merged(reaching, suspects.of(@shares))
+  if not suspects.overlap(all) { return @blame() }
+
+  // A running total soon has all of its suspects, and then its stored copies can share one list.
+  for operand in [a, b] {
+    if operand.blame is :mixed(_, earlier) and earlier.value == all {
+      return :mixed(Frozen.of(take @shares), earlier)
+    }
+  }
+
+  :mixed(Frozen.of(take @shares), Frozen.of(all))
 }
