@@ -1,4 +1,5 @@
 // Collects a machine's warnings into a report, with one finding for each bug.
+import ./offsets { Offsets }
 import ./report { Site, Source, Use, Warning }
 import ./suppression { Suppression, SuppressionError }
 
@@ -34,38 +35,66 @@ pub fn Report.new(suppressions: Str = "", depth: Depth = 3) -> Report fails Supp
   Report { depth, suppressions: suppression.parse(suppressions) }
 }
 
-// Call this with each warning that `Machine.run` gives.
+// Call this with each warning that `Machine.run` gives. If a suppression matches any of its
+// suspects, they all count as its sources, so that none is hidden along with that one.
 pub fn Report.add(edit self, warning: Warning) {
+  spec sources = (old self).sources_that_count(warning)
+
   // No bug gets lost.
-  claim every source in warning.sources {
-    @hides(warning, source) or any bug, finding in @by_bug {
-      bug.has(warning, source, @depth) and finding.count == (old self).count_of(bug) + 1
-    }
+  claim every source in warning.sources { @accounts_for(old self, warning, source) }
+
+  // Not even behind a source that's hidden.
+  claim if any hidden in warning.suspects { @hides(warning, hidden) } {
+    every suspect in warning.suspects { @accounts_for(old self, warning, suspect) }
   }
 
   // A finding counts the warning once if it has a source that isn't hidden, and otherwise not at
   // all.
   claim every bug: Bug {
-    @count_of(bug) == (old self).count_of(bug) + Int(@counts_for(bug, warning, warning.sources))
+    @count_of(bug) == (old self).count_of(bug) + Int(@counts_for(bug, warning, sources))
   }
 
   claim @keeps_findings_of(old self)
   claim @depth == old @depth and @suppressions == old @suppressions
   claim @warning_count == old @warning_count + 1
   claim @suppressed_count
-    == old @suppressed_count + Int(every source in warning.sources { @hides(warning, source) })
+    == old @suppressed_count + Int(every source in sources { @hides(warning, source) })
+
+  if @hides_a_suspect(warning) {
+    @count(warning, warning.suspects + warning.sources, warning.suspect_bytes + warning.bytes)
+  } else {
+    @count(warning, warning.sources, warning.bytes)
+  }
+}
+
+fn Report.hides_a_suspect(self, warning: Warning) -> Bool {
+  claim result == any suspect in warning.suspects { @hides(warning, suspect) }
+
+  warning.suspects.any(suspect => @suppressions.any(rule => rule.matches(warning, suspect)))
+}
+
+// Adds a warning as one that has these sources.
+fn Report.count(edit self, warning: Warning, sources: [Source], bytes: [Offsets]) {
+  claim every source in sources { @accounts_for(old self, warning, source) }
+  claim every bug: Bug {
+    @count_of(bug) == (old self).count_of(bug) + Int(@counts_for(bug, warning, sources))
+  }
+
+  claim @keeps_findings_of(old self)
+  claim @depth == old @depth and @suppressions == old @suppressions
+  claim @warning_count == old @warning_count + 1
+  claim @suppressed_count
+    == old @suppressed_count + Int(every source in sources { @hides(warning, source) })
 
   var counted = Set<Bug>()
-  for at, source in warning.sources {
-    invariant every bug: Bug {
-      counted.has(bug) == @counts_for(bug, warning, warning.sources[..at])
-    }
+  for at, source in sources {
+    invariant every bug: Bug { counted.has(bug) == @counts_for(bug, warning, sources[..at]) }
 
     invariant every bug: Bug {
       @count_of(bug) == (old self).count_of(bug) + Int(counted.has(bug))
     }
 
-    invariant every earlier in warning.sources[..at] {
+    invariant every earlier in sources[..at] {
       @hides(warning, earlier) or any bug in counted { bug.has(warning, earlier, @depth) }
     }
 
@@ -80,7 +109,7 @@ pub fn Report.add(edit self, warning: Warning) {
     if edit @by_bug.get(bug) is some(finding) {
       finding.count += 1
     } else {
-      @by_bug[bug] = Finding { count: 1, first: with_one_source(warning, at) }
+      @by_bug[bug] = Finding { count: 1, first: with_one_source(warning, source, bytes.get(at)) }
     }
   }
 
@@ -146,13 +175,13 @@ fn lines_of(site: Site, depth: Depth) -> Lines {
   }
 }
 
-fn with_one_source(warning: Warning, at: Int) -> Warning {
+fn with_one_source(warning: Warning, source: Source, bytes: Offsets?) -> Warning {
   Warning {
     use: warning.use,
     step: warning.step,
     site: warning.site,
-    sources: [warning.sources[at]],
-    bytes: if warning.bytes.get(at) is some(bytes) { [bytes] } else { [] },
+    sources: [source],
+    bytes: if bytes is some(offsets) { [offsets] } else { [] },
   }
 }
 
@@ -160,6 +189,21 @@ fn with_one_source(warning: Warning, at: Int) -> Warning {
 
 spec fn Report.hides(self, warning: Warning, source: Source) -> Bool {
   any rule in @suppressions { rule.covers(warning, source) }
+}
+
+spec fn Report.sources_that_count(self, warning: Warning) -> List<Source> {
+  if any suspect in warning.suspects { @hides(warning, suspect) } {
+    warning.suspects + warning.sources
+  } else {
+    warning.sources
+  }
+}
+
+// Whether the source is hidden, or its finding has counted one more warning since `before`.
+spec fn Report.accounts_for(self, before: Report, warning: Warning, source: Source) -> Bool {
+  @hides(warning, source) or any bug, finding in @by_bug {
+    bug.has(warning, source, @depth) and finding.count == before.count_of(bug) + 1
+  }
 }
 
 spec fn Report.count_of(self, bug: Bug) -> Int { @by_bug.get(bug)?.count else 0 }

@@ -8,7 +8,7 @@ import ./memory { Memory, Width, page_size }
 import ./offsets { Offsets }
 import ./program { Program }
 import ./report { Fault, Problem, Site, Use, Warning }
-import ./value { Blame, Origin, Reservation, Value }
+import ./value { Blame, Origin, Reservation, Share, Value }
 import ./word { Operation, Word }
 
 // Memory is one page for globals, then the stack, then the heap. An origin keeps an address in 32
@@ -271,15 +271,33 @@ fn Machine.move_if(edit self, current: Instruction) {
 fn Machine.use(edit self, use: Use, used: Value) -> u64 {
   claim result == used.word.bits and @has_warned(old self, use_of(use, used.word.unset))
 
-  if used.word.unset != 0 { @warn(use, used.shares().map(share => share.origin)) }
+  if used.word.unset != 0 {
+    suspects = if used.is_mixed() { used.suspects().map(share => share.origin) } else { [] }
+    @warn(use, used.shares().map(share => share.origin), suspects)
+  }
+
   used.word.bits
 }
 
-fn Machine.warn(edit self, use: Use, origins: [Origin], take bytes: List<Offsets> = []) {
+fn Machine.warn(
+  edit self,
+  use: Use,
+  origins: [Origin],
+  suspects: [Origin],
+  take bytes: List<Offsets> = [],
+  take suspect_bytes: List<Offsets> = [],
+) {
   claim @has_warned(old self, [use])
 
-  sources = origins.map(origin => report.source_of(@program, origin))
-  @warnings.push_back(Warning { use, step: @steps, site: @site(), sources, bytes })
+  @warnings.push_back(Warning {
+    use,
+    step: @steps,
+    site: @site(),
+    sources: origins.map(origin => report.source_of(@program, origin)),
+    bytes,
+    suspects: suspects.map(origin => report.source_of(@program, origin)),
+    suspect_bytes,
+  })
 }
 
 fn Machine.site(self) -> Site {
@@ -408,17 +426,28 @@ fn Machine.range_size(edit self, starts: [u32], size: u32) -> u64 {
   if @slots[size] == Word { bits: 0 } { return 0 }
 
   if @slots[size].unset != 0 or starts.any(slot => @slots[slot].unset != 0) {
-    var origins = List<Origin>()
-    for slot in starts { @add_origins(slot, edit origins) }
-    @add_origins(size, edit origins)
-    @warn(:address, origins)
+    (origins, suspects) = @origins_in(starts + [size])
+    @warn(:address, origins, suspects)
   }
 
   @slots[size].bits
 }
 
-fn Machine.add_origins(self, slot: u32, edit origins: List<Origin>) {
-  for share in @get(slot).shares() { _ = origins.push_unique(share.origin) }
+// The origins to name for several operands, and their suspects.
+fn Machine.origins_in(self, slots: [u32]) -> (List<Origin>, List<Origin>) {
+  var origins = List<Origin>()
+  for slot in slots {
+    for share in @get(slot).shares() { _ = origins.push_unique(share.origin) }
+  }
+
+  if not slots.any(slot => @get(slot).is_mixed()) { return (origins, []) }
+
+  var suspects = Set.of(origins)
+  for slot in slots {
+    suspects.extend(@get(slot).suspects().map(share => share.origin))
+  }
+
+  (origins, suspects.keys())
 }
 
 fn Machine.range_start(self, slot: u32, size: u64) -> Size fails Problem {
@@ -429,7 +458,7 @@ fn Machine.write(edit self, address: Size, size: Size) {
   claim @has_warned(old self, if @memory.has_unset(address, size) { [:output] } else { [] })
   claim @output == old @output + @memory.contents_of(address, size)
 
-  var bytes = Map<Origin, Offsets>(), has_unset = false, done = 0
+  var bytes = Map<Origin, Offsets>(), has_unset = false, is_mixed = false, done = 0
   while done < size {
     invariant has_unset == @memory.has_unset(address, done)
 
@@ -438,19 +467,34 @@ fn Machine.write(edit self, address: Size, size: Size) {
     @output.extend(written.bits.le_bytes()[..width])
     if written.unset != 0 {
       has_unset = true
-      add_bytes(edit bytes, @memory.load(at, width), done)
+      blamed = @memory.load(at, width)
+      if blamed.is_mixed() { is_mixed = true }
+      add_bytes(edit bytes, blamed.shares(), done)
     }
 
     proof memory.reading_more(@memory, address, done, width, written)
     done += width
   }
 
-  if has_unset { @warn(:output, bytes.keys(), bytes.values()) }
+  if has_unset {
+    suspects = if is_mixed { @suspect_bytes(address, size, bytes.keys()) } else { Map() }
+    @warn(:output, bytes.keys(), suspects.keys(), bytes.values(), suspects.values())
+  }
 }
 
-// Adds each byte of a value that's written at `offset` to every origin that it has a bit from.
-fn add_bytes(edit bytes: Map<Origin, Offsets>, written: Value, offset: Int) {
-  for share in written.shares() {
+// The bytes of a range that each suspect may reach, starting with the origins that are named.
+fn Machine.suspect_bytes(self, address: Size, size: Size, named: [Origin]) -> Map<Origin, Offsets> {
+  var bytes = Map.of(named, origin => (origin, Offsets {}))
+  for done in 0..size by 8 {
+    add_bytes(edit bytes, @memory.load(address + done, min(8, size - done)).suspects(), done)
+  }
+
+  bytes
+}
+
+// Adds each byte of a word that's written at `offset` to every origin that it has a bit from.
+fn add_bytes(edit bytes: Map<Origin, Offsets>, shares: [Share], offset: Int) {
+  for share in shares {
     edit offsets = bytes.get_or_insert(share.origin, Offsets {})
     for n in 0..8 {
       if ((share.bits >> (8 * n)) & 0xff) != 0 { offsets.add(offset + n) }

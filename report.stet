@@ -25,6 +25,10 @@ pub data Warning {
   // For the output of a `write`, the bytes that hold an unset bit from each source, in the same
   // order. They're counted from the write's start. Any other warning has none.
   bytes: List<Offsets> = [],
+  // A bit that several sources reach has just one of them in `sources`. Then this has `sources`
+  // again, followed by the others that may reach the bits. If there are no others, it may be empty.
+  suspects: List<Source> = [],
+  suspect_bytes: List<Offsets> = [],  // As `bytes`, with every byte that each suspect may reach.
 }
 
 pub type Problem =

@@ -54,3 +54,80 @@ test "a warning stays suppressed if only legacy's garbage reaches its bits" {
       + " / {legacy}"
   ) == suppressed
 }
+
+fn names_mine(steps: Str) -> Bool {
+  report = report_of("{two_words} / {steps} / {legacy}")
+  expect report.contains(mine) or report == suppressed
+  report.contains(mine)
+}
+
+test "my garbage is still there after copying, storing and computing, whatever uses it" {
+  moving = each(
+    "mov r4, r3",
+    "store8 [4093], r3 / load8 r4, [4093]",
+    "store8 [8], r3 / copy 4099, 0, 9000 / load8 r4, [4107]",
+    "fill 0, r3, 9000 / load1 r4, [5000]",
+    "store8 [8], r3 / store4 [12], 0 / load8 r4, [8]",
+    "mul r4, r3, 10 / div r4, r4, 3 / rem r4, r4, 7",
+    "mov r4, 0 / cmov r4, r3, 1",
+  )
+
+  use = each(
+    "print r4",
+    "load1 r5, [r4]",
+    "copy 8, r4, 1",
+    "fill 8, 0, r4",
+    "enter r4",
+    "bltu r4, 1, .x / .x:",
+  )
+  expect names_mine("xor r3, r3, r2 / {moving} / {use}")
+}
+
+test "my garbage doesn't count once it's overwritten or masked off, or where it can't decide" {
+  expect not names_mine(
+    each(
+      "and r2, r2, 0xff / xor r3, r3, r2 / and r3, r3, -256 / print r3",
+      "and r2, r2, 0xff / xor r3, r3, r2 / or r3, r3, 0xff / print r3",
+      "and r2, r2, 0xff / xor r3, r3, r2 / store8 [8], r3 / store1 [8], 0 / write 8, 8",
+      "add r4, r3, r2 / store8 [8], r4 / store8 [8], r3 / write 8, 8",
+      "add r4, r3, r2 / cmov r4, 1, r3 / print r4",
+      "cmov r3, r2, r3 / print r3",
+      "shl r2, r2, 8 / or r2, r2, 1 / mul r3, r3, r2 / out r3",
+      "shl r2, r2, 6 / shr r3, r3, r2 / print r3",
+      "and r2, r2, 0xff / shl r3, r3, 8 / or r3, r3, r2 / bltu r3, 256, .x / .x:",
+      "and r3, r3, 0xff / shl r2, r2, 8 / or r3, r3, r2 / mov r4, 0 / cmov r4, r3, r3 / out r4",
+    )
+  )
+}
+
+test "my garbage is reported if it's not known to have canceled out" {
+  expect names_mine("add r3, r3, r2 / sub r3, r3, r2 / print r3")
+}
+
+test "a warning stays suppressed however many matched makers meet in it" {
+  adding = " / call legacy / load8 r2, [r1] / add r3, r3, r2".repeat(300)
+  expect report_of("main: mov r3, 0{adding} / print r3 / {legacy}") == suppressed
+  expect names_mine("add r3, r3, r2{adding} / print r3")
+}
+
+test "a suppression is used if it matches any of the sources that meet" {
+  program = "main: call legacy / load8 r2, [r1] / call old / load8 r3, [r1] / add r3, r3, r2"
+    + " / print r3 / {legacy} / old: alloc r1, 8 / ret"
+  expect report_of(program, "* * legacy\n* * old\n* * new")
+    == "{suppressed}\nunused suppression at line 3"
+}
+
+test "unless a suppression matches one of the sources that meet, just one is named" {
+  report = report_of("{two_words} / add r3, r2, r3 / print r3 / {legacy}", each("", "branch * *"))
+  expect report.contains(mine) and report.contains("findings: 1")
+}
+
+test "a write's finding has the bytes that my garbage reaches under legacy's too" {
+  steps = "fill 0, 0, 24 / add r3, r3, r2 / store2 [3], r3 / store1 [20], r2 / write 0, 24"
+  expect report_of("{two_words} / {steps} / {legacy}") == """
+    1x, first at step 11: output depends on unset bits at line 9 (`write 0, 24`) in main
+      {mine}
+        in bytes 3-4, 20 (3 in all)
+    warnings: 1, suppressed: 0, findings: 1
+    """
+}

@@ -73,6 +73,13 @@ fn belongs(first: Warning, warning: Warning, source: Source, depth: Depth) -> Bo
     }
 }
 
+// Once a suppression matches one of the sources that meet, they all count.
+fn as_counted(warning: Warning, rules: [Rule]) -> Warning {
+  plain = Warning { ..warning, suspects: [], suspect_bytes: [] }
+  if not warning.suspects.any(from => rules.any(rule => rule.hides(warning, from))) { return plain }
+  Warning { ..plain, sources: warning.suspects, bytes: warning.suspect_bytes }
+}
+
 fn plain_findings(warnings: [Warning], rules: [Rule], depth: Depth) -> List<Finding> {
   var firsts = List<Warning>()
   for warning in warnings {
@@ -127,7 +134,8 @@ test "a report has every source that isn't hidden, and is the same however the r
   (source, rules, depth) = (random_program(edit rng), random_rules(edit rng), Depth(rng.below(9)))
   suppressions = rules.map(rule => "{rule.use} {rule.used_in} {rule.made_in}").join("\n")
   var report = Report.new(suppressions, depth)
-  warnings = run(source, total_steps, edit report)
+  given = run(source, total_steps, edit report)
+  warnings = given.map(warning => as_counted(warning, rules))
 
   expect report.findings() == plain_findings(warnings, rules, depth)
   expect report.warning_count == warnings.size
@@ -142,7 +150,7 @@ test "a report has every source that isn't hidden, and is the same however the r
 
   for stride in [1, 2 + rng.below(40)] {
     var paused = Report.new(suppressions, depth)
-    expect run(source, stride, edit paused) == warnings
+    expect run(source, stride, edit paused) == given
     expect paused.findings() == report.findings() and "{paused}" == "{report}"
   }
 }
