@@ -8,7 +8,7 @@ import ./memory { Memory, Width, page_size }
 import ./offsets { Offsets }
 import ./program { Program }
 import ./report { Fault, Problem, Site, Use, Warning }
-import ./value { Blame, Origin, Reservation, Share, Value }
+import ./value { Blame, Origin, Reservation, Value }
 import ./word { Operation, Word }
 
 // Memory is one page for globals, then the stack, then the heap. An origin keeps an address in 32
@@ -271,7 +271,11 @@ fn Machine.move_if(edit self, current: Instruction) {
 fn Machine.use(edit self, use: Use, used: Value) -> u64 {
   claim result == used.word.bits and @has_warned(old self, use_of(use, used.word.unset))
 
-  if used.word.unset != 0 {
+  if used.word.unset == 0 { return used.word.bits }
+
+  if used.blame is :one(origin) {
+    @warn(use, [origin], [])
+  } else {
     suspects = if used.is_mixed() { used.suspects().map(share => share.origin) } else { [] }
     @warn(use, used.shares().map(share => share.origin), suspects)
   }
@@ -469,7 +473,7 @@ fn Machine.write(edit self, address: Size, size: Size) {
       has_unset = true
       blamed = @memory.load(at, width)
       if blamed.is_mixed() { is_mixed = true }
-      add_bytes(edit bytes, blamed.shares(), done)
+      blamed.each_share((origin, bits) => add_bytes(edit bytes, origin, bits, done))
     }
 
     proof memory.reading_more(@memory, address, done, width, written)
@@ -486,18 +490,18 @@ fn Machine.write(edit self, address: Size, size: Size) {
 fn Machine.suspect_bytes(self, address: Size, size: Size, named: [Origin]) -> Map<Origin, Offsets> {
   var bytes = Map.of(named, origin => (origin, Offsets {}))
   for done in 0..size by 8 {
-    add_bytes(edit bytes, @memory.load(address + done, min(8, size - done)).suspects(), done)
+    for suspect in @memory.load(address + done, min(8, size - done)).suspects() {
+      add_bytes(edit bytes, suspect.origin, suspect.bits, done)
+    }
   }
 
   bytes
 }
 
-// Adds each byte of a word that's written at `offset` to every origin that it has a bit from.
-fn add_bytes(edit bytes: Map<Origin, Offsets>, shares: [Share], offset: Int) {
-  for share in shares {
-    edit offsets = bytes.get_or_insert(share.origin, Offsets {})
-    for n in 0..8 {
-      if ((share.bits >> (8 * n)) & 0xff) != 0 { offsets.add(offset + n) }
-    }
+// Gives an origin each byte that has one of its bits, in a word that's written at `offset`.
+fn add_bytes(edit bytes: Map<Origin, Offsets>, origin: Origin, bits: u64, offset: Int) {
+  edit offsets = bytes.get_or_insert(origin, Offsets {})
+  for n in 0..8 {
+    if ((bits >> (8 * n)) & 0xff) != 0 { offsets.add(offset + n) }
   }
 }

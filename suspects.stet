@@ -3,40 +3,40 @@
 //
 // A list of suspects is in order of maker. Origins with one maker never share a bit, since a report
 // can't tell them apart: the one that has a bit stands for all of them that reach it.
-import ./chain { max_calls }
+import ./instruction { register_count }
 import ./value { Origin, Share }
 
 // Puts any shares in that form.
-pub fn of(take shares: List<Share>) -> List<Share> {
-  shares.sort_with((a, b) => is_before(a.origin, b.origin))
-  merged(shares, [])
+pub fn of(shares: [Share]) -> List<Share> {
+  var all = List<Share>()
+  all.reserve(shares.size)
+  for share in shares { add(edit all, share) }
+  all
 }
 
-// The suspects of both lists. Where two have the same maker, those in `first` keep their bits.
-pub fn merged(first: [Share], second: [Share]) -> List<Share> {
-  var all = List<Share>(), i = 0, j = 0, maker_bits: u64 = 0
-  all.reserve(max(first.size, second.size))
-  while i < first.size or j < second.size {
-    decreases first.size - i + second.size - j
+// The suspects of both lists. The longer one is often a running total's, and needs no change.
+pub fn merged(take one: List<Share>, take other: List<Share>) -> List<Share> {
+  if one.size < other.size { swap(edit one, edit other) }
+  for share in other { add(edit one, share) }
+  one
+}
 
-    is_first =
-      j == second.size or i < first.size and not is_before(second[j].origin, first[i].origin)
-    share = if is_first { first[i] } else { second[j] }
-    if is_first { i += 1 } else { j += 1 }
-
-    if all.last() is some(last) and is_before(last.origin, share.origin) { maker_bits = 0 }
-    bits = share.bits & ~maker_bits
-    if bits == 0 { continue }
-
-    maker_bits |= bits
-    if edit all.last() is some(last) and last.origin == share.origin {
-      last.bits |= bits
-    } else {
-      all.push(Share { bits, origin: share.origin })
-    }
+pub fn add(edit all: List<Share>, share: Share) {
+  end = if all.last() is some(last) and is_before(share.origin, last.origin) {
+    all.partition_point(each => not is_before(share.origin, each.origin))
+  } else {
+    all.size
   }
 
-  all
+  var bits = share.bits, own: Int? = none
+  for at in reverse 0..end {
+    if bits == 0 or is_before(all[at].origin, share.origin) { break }
+    bits &= ~all[at].bits
+    if all[at].origin == share.origin { own = at }
+  }
+
+  if bits == 0 { return }
+  if own is some(at) { all[at].bits |= bits } else { all.insert(end, Share { ..share, bits }) }
 }
 
 // Whether some bit has more than one.
@@ -50,13 +50,18 @@ pub fn overlap(suspects: [Share]) -> Bool {
   false
 }
 
-inline fn is_before(a: Origin, b: Origin) -> Bool { maker_of(a) < maker_of(b) }
-
 // Two frames or blocks have one maker if the same instruction made them, under the same calls.
-inline fn maker_of(origin: Origin) -> (Int, u32, [u32; max_calls]) {
+inline fn is_before(a: Origin, b: Origin) -> Bool {
+  if rank(a) != rank(b) { return rank(a) < rank(b) }
+  a is :frame(one) | :block(one)
+    and b is :frame(other) | :block(other)
+    and one.chain.returns < other.chain.returns
+}
+
+inline fn rank(origin: Origin) -> Int {
   match origin {
-    :register(number) => (0, number, [0; max_calls])
-    :unreserved => (1, 0, [0; max_calls])
-    :frame(made) | :block(made) => (2, made.instruction, made.chain.returns)
+    :register(number) => number
+    :unreserved => register_count
+    :frame(made) | :block(made) => register_count + 1 + Int(made.instruction)
   }
 }

@@ -13,12 +13,11 @@ pub type Origin = register(u8) | unreserved | frame(Reservation) | block(Reserva
 
 pub data Share { bits: u64, origin: Origin }
 
+pub type Blame = one(Origin) | several(Frozen<Mixture>)
+
 // The shares of a word don't overlap, and cover all of its unset bits. They say whom to name. If
-// origins with different makers reach the same bit, the word is `mixed`, and has suspects too.
-pub type Blame =
-  | one(Origin)
-  | several(Frozen<List<Share>>)
-  | mixed(shares: Frozen<List<Share>>, suspects: Frozen<List<Share>>)
+// origins with different makers reach the same bit, the word is mixed, and has suspects too.
+pub data Mixture { shares: List<Share>, suspects: Frozen<List<Share>>? = none }
 
 // The blame means nothing for bits that are set.
 pub data Value { word: Word, blame: Blame }
@@ -32,18 +31,20 @@ pub fn Value.shares(self) -> List<Share> {
   take blend.shares
 }
 
-inline fn Value.each_share(self, visit: fn(Origin, u64)) {
+pub inline fn Value.each_share(self, visit: fn(Origin, u64)) {
   if @word.unset == 0 { return }
   match @blame {
     :one(origin) => visit(origin, @word.unset)
-    :several(shares) | :mixed(shares, _) => for share in shares.value {
+    :several(mixture) => for share in mixture.shares {
       bits = share.bits & @word.unset
       if bits != 0 { visit(share.origin, bits) }
     }
   }
 }
 
-pub inline fn Value.is_mixed(self) -> Bool { @word.unset != 0 and @blame is :mixed(_, _) }
+pub inline fn Value.is_mixed(self) -> Bool {
+  @word.unset != 0 and @blame is :several(Mixture { suspects: some(_), .. })
+}
 
 // The origins of its shares, and then any others that may reach its unset bits. Each is listed
 // once, with all the bits that it may reach.
@@ -58,21 +59,22 @@ pub fn Value.suspects(self) -> List<Share> {
 
 // The suspects for a result, as suspects.stet keeps them. `reach` is as for `Blend.add`.
 fn Value.suspects_after(self, reach: fn(u64) -> u64) -> List<Share> {
-  var found = if @blame is :mixed(_, all) { copy all.value } else { suspects.of(@shares()) }
+  :several(Mixture { suspects: some(all), .. }) = @blame
+    else return suspects.of(@shares().map(share => Share { ..share, bits: reach(share.bits) }))
 
   // Neighbors often have the same bits.
-  var bits: u64 = 0, reached: u64 = 0
+  var found = copy all.value, bits: u64 = 0, reached: u64 = 0, has_changed = false
   for edit suspect in found {
-    if (suspect.bits & @word.unset) != bits {
-      bits = suspect.bits & @word.unset
-      reached = reach(bits)
+    if suspect.bits != bits {
+      bits = suspect.bits
+      reached = if (bits & @word.unset) == 0 { 0 } else { reach(bits & @word.unset) }
+      if reached != bits { has_changed = true }
     }
 
     suspect.bits = reached
   }
 
-  found.retain(suspect => suspect.bits != 0)
-  found
+  if has_changed { suspects.of(found) } else { found }
 }
 
 // Keeps the bits in the mask, and makes the others known zeros.
@@ -86,7 +88,7 @@ pub inline fn Value.shifted(take self, shift: Operation, places: Int) -> Value {
     == if shift is :shift_left { @word.raised(places) } else { @word.lowered(places) }
 
   if places == 0 { return self }
-  if @blame is not :one(_) { return apply(shift, self, Value.known(u64(places))) }
+  if @blame is :several(_) { return apply(shift, self, Value.known(u64(places))) }
 
   moved = Word {
     bits: compute(shift, @word.bits, u64(places)),
@@ -171,36 +173,28 @@ fn trace_blame(operation: Operation, a: Value, b: Value, unset: u64) -> Blame {
   }
 
   given = Calculation { operation, a: a.word, b: b.word, unset }
-  if stay_apart(given, a, b) { return blend.blame() }
+  if not a.is_mixed() and not b.is_mixed() and stay_apart(given, blend.shares) {
+    return blend.blame()
+  }
 
   in_a = a.suspects_after(bits => given.reach(:left, bits))
   in_b = b.suspects_after(bits => given.reach(:right, bits))
   blend.blame_with(suspects.merged(in_a, in_b), a, b)
 }
 
-// A quick test that each bit of a result is reached by just the origin that it's blamed on.
-inline fn stay_apart(given: Calculation, a: Value, b: Value) -> Bool {
-  if a.is_mixed() or b.is_mixed() { return false }
+// A quick test that each bit of a result is reached by just the origin whose share it's in.
+inline fn stay_apart(given: Calculation, shares: [Share]) -> Bool {
+  Calculation { operation, a, b, unset } = given
+  match operation {
+    :bit_and | :bit_or | :bit_xor => (a.unset & b.unset) == 0
+    :add if (a.highest() & b.highest()) == 0 => true
 
-  match given.operation {
-    :bit_and | :bit_or | :bit_xor => (a.word.unset & b.word.unset & given.unset) == 0
-    :shift_left | :shift_right | :shift_signed if b.word.unset == 0 => true
-    :multiply | :divide | :remainder if b.word.is_known_power_of_two() => true
-
-    // A trial may blame a bit on an origin that can't reach it.
-    :multiply | :divide | :remainder => false
-    else => {
-      var seen: u64 = 0, shared: u64 = 0
-      for side in Side.all {
-        (if side is :left { a } else { b }).each_share((_, bits) => {
-          reached = given.reach(side, bits)
-          shared |= seen & reached
-          seen |= reached
-        })
-      }
-
-      shared == 0
-    }
+    // A carry can't get past a bit of the result that's set.
+    :add | :subtract => (a.unset & b.unset) == 0
+      and shares.all(share => ((share.bits <<% 1) & unset & ~share.bits) == 0)
+    :shift_left | :shift_right | :shift_signed => b.unset == 0
+    :multiply | :divide | :remainder => b.is_known_power_of_two()
+    :equal | :less | :below => false
   }
 }
 
@@ -259,25 +253,36 @@ fn Blend.give(edit self, origin: Origin, reached: u64) {
   }
 }
 
-fn Blend.blame(take self) -> Blame {
+inline fn Blend.check_complete(self) {
   if @unclaimed != 0 {
     panic("an unset bit of a result comes from an unset bit of an operand")
   }
+}
 
-  if @shares.size == 1 { :one(@shares[0].origin) } else { :several(Frozen.of(take @shares)) }
+fn Blend.blame(take self) -> Blame {
+  @check_complete()
+  if @shares.size == 1 { return :one(@shares[0].origin) }
+  :several(Frozen.of(Mixture { shares: take @shares }))
 }
 
 // The same for a result that these suspects reach.
-fn Blend.blame_with(take self, reaching: [Share], a: Value, b: Value) -> Blame {
-  all = suspects.merged(reaching, suspects.of(@shares))
+fn Blend.blame_with(take self, take all: List<Share>, a: Value, b: Value) -> Blame {
+  @check_complete()
+
+  // A trial may blame a bit on an origin that can't reach it, and that mustn't displace one that
+  // can.
+  for share in @shares { suspects.add(edit all, share) }
   if not suspects.overlap(all) { return @blame() }
 
   // A running total soon has all of its suspects, and then its stored copies can share one list.
-  for operand in [a, b] {
-    if operand.blame is :mixed(_, earlier) and earlier.value == all {
-      return :mixed(Frozen.of(take @shares), earlier)
-    }
-  }
+  shared = a.list_like(all) else b.list_like(all) else Frozen.of(all)
+  :several(Frozen.of(Mixture { shares: take @shares, suspects: shared }))
+}
 
-  :mixed(Frozen.of(take @shares), Frozen.of(all))
+fn Value.list_like(self, all: [Share]) -> Frozen<List<Share>>? {
+  if @blame is :several(Mixture { suspects: some(own), .. }) and own.value == all {
+    own
+  } else {
+    none
+  }
 }

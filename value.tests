@@ -199,7 +199,7 @@ test "however many blocks are mixed, each bit has one suspect for each maker" {
     // The lowest bit is unset, or else a product would soon be a known zero.
     unset = (rng.next() & rng.next()) | 1
     total = apply(operation, unset_from(block(n, rng.below(4)), unset), total)
-    :mixed(_, all) = total.blame else panic("it's mixed")
+    :several(Mixture { suspects: some(all), .. }) = total.blame else panic("it's mixed")
     for place in 0..64 {
       expect all.count(suspect => ((suspect.bits >> place) & 1) == 1) <= 5
     }
