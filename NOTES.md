@@ -1,9 +1,10 @@
 # Notes
 
 ## Open questions about the spec
-- **What does a `cmov` give if garbage decides its condition?** The ticket says that the chosen value
-  arrives as by `mov`, but then garbage could change the output with no warning, against rule 1. So we
-  keep rule 1: the `cmov` is quiet, and each bit that the other choice could change is unset in `d`.
+- **Should a warning that no suppression touches name every source that may reach its bits?** The
+  ticket wants a source that matters to be named, and no new name that doesn't. The tracker can't always
+  tell which do, as after a `rem` or a swap by `xor`s. So such a warning names one source for each bit,
+  which can be the wrong one (see "Other rules"). It's still reported, and its `suspects` has them all.
 
 ## Rules that must always hold
 1. If a bit that I never set could change a branch, an address or my output, I'm told, every time.
@@ -21,6 +22,8 @@
 10. Repeating the same calls and warnings doesn't take ever more memory.
 11. A `cmov` itself never warns and never faults.
 12. A program that imports the package can be released, with no claim or proof of its own.
+13. A suppression never hides a bug that it doesn't match, even where two sources meet in one bit.
+14. Mixing garbage from ever more frames or blocks, made by the same calls, doesn't take ever more memory.
 
 ## Other rules
 - A comparison that the set bits already decide is quiet. So comparing `1???` with zero is quiet, and
@@ -30,6 +33,7 @@
 - A warning may be false when garbage cancels out, as in a swap by three `xor`s or `rem r2, r1, r1`.
   If both swapped values were unset, the warning may name the origin that canceled.
 - `mul`, `div` and `rem` may call too many bits unset, such as the low four of `(x & 0xf0) rem 1000`.
+  The origin of such a bit may then be named in place of other garbage that's mixed into it.
 - A warning doesn't set the bits that it's about, so a later use of them warns again. The program
   goes on with the bits that it really holds.
 - The size given to `enter`, `alloc`, `copy`, `fill` or `write` counts as an address, and so does the
@@ -53,12 +57,25 @@
 - A condition is decided if it's a known zero, or has a known one anywhere. Then `d` gets the chosen
   value with its shadow and origins, and the other value and the condition leave no trace.
 - Otherwise `d` gets the bits that the real condition chooses, and a bit is set only if it's set and
-  the same in both values.
+  the same in both values. The `cmov` is quiet.
 - A register that's two of the operands holds the same garbage in both. So `cmov r1, r1, 0` gives a
   known zero, and `cmov r1, r2, r1` changes nothing.
 - The unset bits of the value that's really chosen keep their origins. Any other unset bit is blamed on
   the condition: on its bit in the same place, if that's unset in the other value too, and otherwise on
   its most significant unset bit.
+
+### Where sources meet
+- A warning's suspects are all the sources that may reach its bits, named or not. Of the frames or blocks
+  that one instruction made under the same 8 calls, one that reaches a bit stands for all that do.
+- A source reaches a bit of a result if other garbage in its bits could change that bit, supposing that
+  each unset bit of the operands has garbage of its own. So garbage that cancels out still reaches it.
+- In a `mul`, `div` or `rem` with more than 8 unset bits, a source may be taken to reach too many, unless
+  the second operand is a known power of two.
+- When garbage decides a `cmov`, both values reach the result. So does every unset bit of the condition,
+  unless the two values are one register.
+- If a suppression matches any of a warning's suspects, they all count as its sources, for its findings
+  and for which suppressions are used. A `write`'s findings then have every byte that their source may
+  reach. Otherwise only the named sources count.
 
 ### Chains and bytes
 - A warning, a fault, a frame and a block each have a chain: the running calls, innermost first, up to

@@ -53,8 +53,9 @@ demo/ has a longer sample, and runs your own files too. A file of suppressions m
 | `warning_count`, `suppressed_count`, `unused_suppressions()` | The report's totals, and the line of each suppression that has matched nothing. |
 
 A Warning's fields are the `use`, the `step`, the instruction's `site`, and the bits' `sources`. For the
-output of a `write`, `bytes` has the Offsets of each source's bytes. The Site of a warning, a fault, a
-frame or a block has its `place`, up to 8 calls in `called_from`, and `has_more_calls`.
+output of a `write`, `bytes` has the Offsets of each source's bytes. A bit that several sources reach
+has just one in `sources`, and then `suspects` and `suspect_bytes` have them all. The Site of a warning, a
+fault, a frame or a block has its `place`, up to 8 calls in `called_from`, and `has_more_calls`.
 ```text
 output depends on unset bits at line 4 (`write r2, 16`) in main
   from the 16-byte block at 0x101000, made at line 10 (`alloc r1, 16`) in xmalloc, called from line 8, from line 2
@@ -67,6 +68,10 @@ where it was made. Each may be `*`. NOTES.md has the exact rules for findings an
 output send new_packet   ; Its padding is never read.
 * * legacy_alloc
 ```
+If a suppressed source's garbage is mixed with other garbage, each source that no suppression matches is
+still reported. Garbage that's been overwritten or masked off doesn't count. **Where the tracker can't
+tell whether it matters, it's reported and not suppressed.** That happens when garbage cancels out, as in
+`(x + y) - y`, and in a `mul`, `div` or `rem` of words with more than 8 unset bits in all.
 
 ## The machine
 It has 64-bit registers `r0` to `r15`, and a stack pointer `sp` that a program can only read. Memory
@@ -124,10 +129,11 @@ Of a whole run (proved.stet, machine.stet and meaning.stet):
 Of a report (findings.stet and suppression.stet):
 - Each source that a warning names is counted in the finding for its use, instruction, maker and
   innermost calls, unless a suppression matches that very source.
+- If a suppression matches one of a warning's suspects, the same goes for every suspect.
 - A warning adds one to each of those findings, however many of its sources belong there, and changes
   no other finding.
 - Findings keep their order and their first warning.
-- A warning counts as suppressed exactly if none of its sources is left unsuppressed.
+- A warning counts as suppressed exactly if none of those sources and suspects is left unsuppressed.
 
 Of memory (memory.stet and shadow.stet):
 - A load, a store, a copy or a fill moves each bit with its shadow, even if ranges overlap or cross
@@ -142,14 +148,15 @@ Of one operation (proved.stet, value.stet and program.stet):
 - Set operands give a set result.
 - A comparison is called unset only if garbage could make it true and could make it false, supposing
   that each operand has garbage of its own.
+- Other garbage in some of an operand's unset bits changes only the bits that they're said to reach
+  (reach.stet). This leaves out `mul`, `div`, `rem`, `cmov` and a shift by an unset amount.
 - Tracking where bits came from changes neither a result nor its shadow.
 - When the assembler simplifies an instruction that has the same register twice, such as
   `xor r1, r1, r1`, the answer stays the same.
 
 Where these stop:
-- Which sources a warning names is only tested, and it may not name them all: a bit that several
-  origins reach is blamed on just one. If you suppress that one, the others are hidden with it. So a
-  suppression can hide a bug that it doesn't match (REVIEWS.md has an example).
+- Which sources and suspects a warning has is only tested. So it isn't proved of a whole run that a
+  suppression hides no other bug.
 - Reading the text of a program or of suppressions is only tested. So are the arithmetic itself
   (`compute` in word.stet), and the allocator's choice of where a block goes and whether it fits.
 - It isn't proved that the package never panics. Some of its indexes and sums are checked at run time,
@@ -160,12 +167,14 @@ Where these stop:
 ## What's only tested
 - That a warning names the right frames, blocks and registers. Random programs that move bytes run
   beside a model that labels each byte, memory is compared with a plain list of bytes, and origins in
-  arithmetic and `cmov` are checked by flipping them. NOTES.md gives the two cases where the name can
+  arithmetic and `cmov` are checked by flipping them. NOTES.md gives the cases where the name can
   be wrong. The same model checks each one's chain, and the bytes of a `write`.
+- That a suppression hides no source that it doesn't match. Random programs mix four blocks, and are
+  reported under each choice of suppressions, beside a plain machine that tries other garbage in each.
 - That pausing never changes a report, which warning and source a new finding keeps, the order of new
   findings, and which suppressions are unused. Reports of random programs are compared with a slow,
   plain one, and with those of paused runs. Reading suppressions and printing a report have examples.
-- That a page's origins take space only where they change.
+- That a page's origins take space only where they change, and suspects only for each maker.
 - That the rules for masks, sums, shifts and `cmov` call no more bits unset than they must, by trying
   all garbage in small cases.
 - That the assembler reads a program rightly, and that the arithmetic is right. Random programs run
@@ -182,6 +191,11 @@ values. With two million live blocks, an `alloc` and a `free` take under 1 µs t
 4 GiB of the largest machine and then copying it takes about 7 s. A `mul`, `div` or `rem` that mixes
 unset bits from two origins takes 2 to 4 µs. Giving a warning and adding it to a report takes about
 0.4 µs.
+
+Where garbage from different makers meets in a bit, an instruction takes 0.1 to 0.3 µs more, and another
+10 ns for each maker that has reached the word. A maker here is an `enter` or `alloc` under one chain of
+calls, or a register. Such a word takes 64 bytes for each maker, or up to 64 times that if each bit is
+from another of its blocks. Copies of the word share that space.
 
 A page costs about 90 bytes until it's written, so setting a gibibyte takes 1.07 GiB. A mixed page
 takes another 4 KiB, which is reused but never given back. Until a page is wholly set, it also takes 64
