@@ -1,0 +1,44 @@
+#!/bin/sh
+# Interrupts the built demo in programs that would run almost for ever.
+set -eu
+
+work=$(mktemp -d)
+trap 'rm -rf "$work"' EXIT
+stet build demo/main.stet -o "$work/demo" --quiet
+cd "$work"
+
+# A " / " separates lines.
+save() { printf '%s\n' "$2" | sed 's| / |\n|g' > "$1"; }
+fail() { echo "$1"; cat errors; exit 1; }
+
+# Takes a signal and a file, and sends the signal after a second.
+interrupt() {
+  code=0
+  timeout --foreground --preserve-status -k 20 -s "$1" 1 ./demo "$2" < /dev/null || code=$?
+  echo "$code" > code
+}
+
+# Takes the exit code that the signal should give, and sets `steps`.
+check_end() {
+  steps=$(tail -n 1 errors | sed -n 's/^interrupted after \([0-9]*\) steps$/\1/p')
+  [ -n "$steps" ] || fail "the last line doesn't say that it was interrupted"
+  [ "$(cat code)" = "$1" ] || fail "it exited with $(cat code), not $1"
+}
+
+save counter.asm 'again: sub r1, r1, 1 / bne r1, 0, again'
+interrupt INT counter.asm 2> errors
+check_end 130
+diff - errors <<END
+$((steps / 2))x, first at step 2: a branch depends on unset bits at line 2 (\`bne r1, 0, again\`) in again
+  from r1, as it was when the machine started
+warnings: $((steps / 2)), suppressed: 0, findings: 1
+interrupted after $steps steps
+END
+
+# Both streams go to one file, so this shows that all of the output comes before the report.
+save printing.asm 'again: sub r1, r1, 1 / print r1 / bne r1, 0, again'
+interrupt INT printing.asm > both 2>&1
+tail -n 6 both > errors
+check_end 130
+seq 1 $(((steps + 1) / 3)) | sed 's/^/-/' > wanted
+head -n -6 both | cmp - wanted
