@@ -42,3 +42,29 @@ tail -n 6 both > errors
 check_end 130
 seq 1 $(((steps + 1) / 3)) | sed 's/^/-/' > wanted
 head -n -6 both | cmp - wanted
+
+# It stops soon, however long each step takes and whenever the slow steps begin. A loop that's quiet
+# and quick comes first.
+for slow in 'mov r2, 1' 'write r1, 20000000' 'fill r1, r3, 60000000' 'copy r1, 8, 60000000' \
+    'free r1 / alloc r1, 60000000 / store8 [r1], 1' 'call frame'; do
+  save slow.asm "alloc r1, 60000000 / and r3, r3, 1 / mov r5, 9000000 / quick: sub r5, r5, 1 / bne r5, 0, quick / again: $slow / jump again / frame: enter 1000000 / ret"
+  interrupt TERM slow.asm > /dev/null 2> errors
+  check_end 143
+done
+
+# A reader that's behind still gets all of the output.
+save bytes.asm 'again: out 65 / jump again'
+interrupt INT bytes.asm 2> errors | { sleep 4; wc -c; } > count
+check_end 130
+[ "$(cat count)" = $(((steps + 1) / 2)) ] || fail "$(cat count) bytes came out"
+
+# Output appears at once, even if no more follows it.
+save silent.asm 'print 7 / again: jump again'
+timeout --foreground -s KILL 1 ./demo silent.asm > output || true
+echo 7 | diff - output
+
+# If nobody reads the output any more, the report still comes.
+timeout 20 ./demo printing.asm 2> errors | head -n 1 > output
+echo -1 | diff - output
+grep -q '^warnings: .*, findings: 2$' errors || fail "there's no report"
+grep -q '^interrupted after' errors || fail "it doesn't say that the report is unfinished"

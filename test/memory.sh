@@ -54,3 +54,9 @@ few=$(peak ./demo frames.asm known)
 frames 200000
 check $((few + slack)) ./demo frames.asm known
 grep -qx '  from r3, as it was when the machine started' errors
+
+# Output isn't kept, whether it comes in small pieces or large ones.
+save printing.asm 'again: sub r1, r1, 1 / print r1 / bne r1, 0, again'
+check 10000 timeout 2 ./demo printing.asm
+save writing.asm 'fill 0, 0, 1000000 / again: write 0, 1000000 / jump again'
+check 20000 timeout 2 ./demo writing.asm
