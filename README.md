@@ -42,7 +42,7 @@ demo/ has a longer sample, and runs your own files too. A file of suppressions m
 |-|-|
 | `assemble(source)` | Returns a Program, or fails with a SyntaxError. |
 | `Machine.new(program, options)` | Makes a machine with everything unset. Options has `input`, `stack_size` (1 MiB, and under 1 GiB), `heap_size` (64 MiB, and up to 3 GiB) and `garbage`, the word that fresh registers and memory really hold (0). |
-| `run(warn, max_steps)` | Runs until it's `:halted`, or `:paused` after `max_steps`, if you give that. It calls `warn` with each Warning, and goes on unless `warn` fails. It fails with a Fault if the program crashes. |
+| `run(warn, max_steps, max_bytes)` | Runs until it's `:halted`, or `:paused` after `max_steps`, if you give that. If you give `max_bytes`, it also pauses once it has copied, filled, written or reserved more than that. It calls `warn` with each Warning, and goes on unless `warn` fails. It fails with a Fault if the program crashes. |
 | `output`, `take_output()` | What the program has written. |
 | `register(n)`, `byte_at(address)` | A Word, with the `bits` that are held and a mask of those that are `unset`. |
 | `steps`, `next_line()` | How many instructions have run, and the line of the next. |

@@ -78,21 +78,35 @@ pub fn Machine.new(take program: Program, options: Options = Options {}) -> Mach
 // Runs until the program halts, or for `max_steps` more instructions, and calls `warn` each time
 // that an unset bit is used. The program then goes on with whatever the bit really holds.
 //
+// One instruction can go over any amount of memory. To keep a call short, give `max_bytes` too. It
+// then pauses once its instructions have copied, filled, written or reserved more than that.
+//
 // If `warn` fails, so does this, and another call carries on from there. After a Fault, every call
 // fails with it again.
-pub fn Machine.run<E>(edit self, warn: fn(Warning) fails E, max_steps: Size = 1 << 56) -> Status
-    fails E | Fault {
+pub fn Machine.run<E>(
+  edit self,
+  warn: fn(Warning) fails E,
+  max_steps: Size = 1 << 56,
+  max_bytes: Size? = none,
+) -> Status fails E | Fault {
   // The program has done what meaning.stet says, and its warnings have been given or are waiting.
   claim @follows(old self) and @steps <= old @steps + max_steps
   claim if succeeds { @warnings.is_empty() and @fault is none }
   claim if succeeds {
-    if result is :halted { @is_halted } else { not @is_halted and @steps == old @steps + max_steps }
+    if result is :halted {
+      @is_halted
+    } else {
+      not @is_halted
+        and (@steps == old @steps + max_steps or max_bytes is not none and @steps > old @steps)
+    }
   }
 
-  limit = @steps + max_steps
+  var limit = @steps + max_steps, bytes_left = max_bytes
   proof no_steps(@program, @state())
   loop {
-    invariant @follows(old self) and @steps <= limit
+    invariant @follows(old self) and @steps <= limit <= old @steps + max_steps
+    invariant limit == old @steps + max_steps or max_bytes is not none and limit > old @steps
+    invariant (bytes_left is none) == (max_bytes is none)
 
     spec arrived = self
     while @warnings.pop_front() is some(warning) {
@@ -108,9 +122,26 @@ pub fn Machine.run<E>(edit self, warn: fn(Warning) fails E, max_steps: Size = 1 
     @sprint(limit)
     proof runs_add_up(old self, before, self, [])
     if @steps == limit { return :paused }
+    if edit bytes_left is some(left) {
+      size = @next_range_size()
+      if size > u64(left) { limit = @steps + 1 } else { left -= Int(size) }
+    }
+
     spec stopped = self
     @step()
     proof runs_add_up(old self, stopped, self, stopped.state().next_uses(@program))
+  }
+}
+
+// How many bytes the next instruction copies, fills, writes or reserves. The inner loop runs none
+// of those that do.
+inline fn Machine.next_range_size(self) -> u64 {
+  Instruction { code, a, b, c } = @program.instructions[@next]
+  match code {
+    :enter => @slots[a].bits
+    :allocate | :write => @slots[b].bits
+    :copy_bytes | :fill => @slots[c].bits
+    else => 0
   }
 }
 

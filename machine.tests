@@ -50,6 +50,22 @@ test "a run pauses after its steps, and the next one carries on" {
   expect machine.steps == 10 and machine.register(1) == Word { bits: 5 }
 }
 
+test "a run pauses once it has gone over more than its bytes, and not before" {
+  costly = each("copy 0, 8, 16", "fill 0, 0, 16", "write 0, 16", "enter 16", "alloc r1, 16")
+  (max_bytes, steps) = each((0, 2), (15, 2), (16, 5), (47, 8))
+  var machine = start("again: print r2 / {costly} / jump again")
+  expect machine.run(_ => {}, max_steps: 99, max_bytes) == :paused and machine.steps == steps
+  expect machine.run(_ => {}, max_steps: 2, max_bytes: 99) == :paused and machine.steps == steps + 2
+}
+
+test "the instruction that goes over the bytes still gives its warnings and its fault" {
+  var machine = start("write 0, 8 / write r1, -1"), uses = List<Use>()
+  expect machine.run(warning => uses.push(warning.use), max_bytes: 0) == :paused
+  expect uses == [:output]
+  expect machine.run(warning => uses.push(warning.use), max_bytes: 0) fails Fault { .. }
+  expect uses == [:output, :address]
+}
+
 test "output that's been taken isn't given again" {
   var machine = start("out 1 / out 2")
   expect machine.run(_ => {}, max_steps: 1) == :paused
