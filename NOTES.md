@@ -97,8 +97,6 @@
   and its first source that belongs to the finding, with whole chains and bytes.
 - Findings are in order of first appearance, and then of that warning's sources.
 - The report's count of warnings includes the suppressed ones.
-- The demo prints the report on standard error when the run ends, even if it's empty, and before any
-  fault. It exits with 0 if there's no finding or fault.
 
 ### Suppressions
 - A routine matches if the instruction, or any of the up to 8 calls in its chain, lies in it, however
@@ -110,3 +108,13 @@
   another hid that source too.
 - Blank lines are skipped, and so is the rest of a line from a `;`. An unknown use, or any number of
   words but three, refuses the whole text and gives the first such line.
+
+### The demo
+- It writes the program's output as the run goes on. When the run ends, and after all of the output, it
+  prints the report on standard error, even if it's empty, and then any fault. It exits with 0 if there's
+  no finding or fault.
+- On SIGINT or SIGTERM it stops between two instructions, prints the report so far and then
+  `interrupted after N steps`, and ends by that signal. The report waits for a slow reader to take the
+  output.
+- If its output can't be written, as after `| head`, it stops the run and prints the same. It then gives
+  the error, and exits with 1.

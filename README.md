@@ -37,6 +37,9 @@ demo/ has a longer sample, and runs your own files too. A file of suppressions m
 
     stet build demo/main.stet -o tmp/demo && tmp/demo demo/point.asm
 
+It writes the program's output as it goes. If a bug keeps the program running, press Ctrl-C to get the
+report so far.
+
 ## Calls
 | Call | What it does |
 |-|-|

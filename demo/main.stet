@@ -1,9 +1,19 @@
 // Runs the assembly file that it's given, or else point.asm, and logs a report of its warnings.
 // A file of suppressions may follow. Exits with 1 if there's a finding or a fault.
-import bittracker { Machine, Report }
+import bittracker { Fault, Machine, Report }
 import io
+import sockets { SignalQueue }
+import unix { SignalKind }
 
 const sample: Str = embed "point.asm"
+
+// The program runs in slices of this size, so that an interrupt is noticed and output can't pile
+// up.
+const slice_steps = 1024
+const slice_bytes = 1 << 16
+
+// How long output or an interrupt may wait, to save on system calls.
+const max_delay = 10ms
 
 fn main() -> u8 {
   (source, suppressions) = match Env.args() {
@@ -16,17 +26,53 @@ fn main() -> u8 {
     )
   }
 
+  sockets.receive_signals([:int, :term], queue => check(source, suppressions, Interrupt { queue }))
+}
+
+// Signals wait in a queue, so that they can't cut a write short.
+type Interrupt { queue: read SignalQueue, signal: SignalKind? = none }
+
+fn Interrupt.has_come(edit self) -> Bool {
+  if @signal is none { @signal = @queue.next(wait: 0s) }
+  @signal is not none
+}
+
+fn check(source: Str, suppressions: Str, take interrupt: Interrupt) -> u8 {
   var machine = Machine.new(bittracker.assemble(source)), report = Report.new(suppressions)
-  _ = machine.run(warning => report.add(warning)) catch fault {
-    print_results(machine, report)
-    fail fault
+  run(edit machine, edit report, edit interrupt) catch problem {
+    // Ctrl-C also ends the rest of a pipeline, so a closed pipe is no news then.
+    if problem is Fault(_) or not interrupt.has_come() {
+      print_report(report, machine, is_interrupted: machine.next_line() is not none)
+      fail problem
+    }
   }
 
-  print_results(machine, report)
+  print_report(report, machine, is_interrupted: interrupt.has_come())
+  if interrupt.signal is some(signal) { Signals.exit_with_signal(signal) }
   if report.findings().is_empty() { 0 } else { 1 }
 }
 
-fn print_results(machine: Machine, report: Report) {
+// Runs until the program halts or is interrupted. However it ends, the output is written.
+fn run(edit machine: Machine, edit report: Report, edit interrupt: Interrupt) {
+  var due = Clock.monotonic()
+  loop {
+    now = Clock.monotonic()
+    if now >= due or machine.output.size >= slice_bytes {
+      io.write_stdout(machine.take_output())
+      if interrupt.has_come() { return }
+      due = now + max_delay
+    }
+
+    status = machine.run(warning => report.add(warning), slice_steps, slice_bytes) catch fault {
+      io.write_stdout(machine.take_output())
+      fail fault
+    }
+
+    if status is :halted { return io.write_stdout(machine.take_output()) }
+  }
+}
+
+fn print_report(report: Report, machine: Machine, is_interrupted: Bool) {
   io.print_error("{report}")
-  io.write_stdout(machine.output)
+  if is_interrupted { io.print_error("interrupted after {machine.steps} steps") }
 }

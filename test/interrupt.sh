@@ -68,3 +68,7 @@ timeout 20 ./demo printing.asm 2> errors | head -n 1 > output
 echo -1 | diff - output
 grep -q '^warnings: .*, findings: 2$' errors || fail "there's no report"
 grep -q '^interrupted after' errors || fail "it doesn't say that the report is unfinished"
+
+# Ctrl-C at a terminal ends the reader too.
+interrupt INT bytes.asm 2> errors | timeout 2 sleep 9 || true
+check_end 130
