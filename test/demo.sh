@@ -10,12 +10,14 @@ cd "$work"
 # A " / " separates lines.
 save() { printf '%s\n' "$2" | sed 's| / |\n|g' > "$1"; }
 
-# Takes the exit code and the arguments, and reads what standard error should hold.
+# Takes the exit code and the arguments, and reads what standard error should hold. The file `input`
+# is piped to the demo.
+: > input
 check() {
   wanted=$1
   shift
   code=0
-  ./demo "$@" < /dev/null > output 2> errors || code=$?
+  cat input | ./demo "$@" > output 2> errors || code=$?
   diff - errors
   [ "$code" = "$wanted" ] || { echo "demo $* exited with $code, not $wanted"; exit 1; }
 }
@@ -71,3 +73,15 @@ check 1 maximum.asm <<'END'
 warnings: 1, suppressed: 0, findings: 1
 END
 echo 7 | diff - output
+
+save reading.asm 'in r1 / beq r1, -1, done / print r2 / done: halt'
+check 0 reading.asm <<'END'
+warnings: 0, suppressed: 0, findings: 0
+END
+
+printf x > input
+check 1 reading.asm <<'END'
+1x, first at step 3: output depends on unset bits at line 3 (`print r2`)
+  from r2, as it was when the machine started
+warnings: 1, suppressed: 0, findings: 1
+END
