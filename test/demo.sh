@@ -85,3 +85,19 @@ check 1 reading.asm <<'END'
   from r2, as it was when the machine started
 warnings: 1, suppressed: 0, findings: 1
 END
+
+# A program gets every byte as it was, however they arrive, and then -1 each time that it asks.
+save echo.asm 'next: in r1 / beq r1, -1, end / out r1 / jump next / end: in r1 / print r1'
+{ printf '\357\273\277\r\n'; for n in $(seq 0 255); do printf "\\$(printf %o "$n")"; done; seq 1 900000; } > input
+{ cat input; echo -1; } > wanted
+cat input | ./demo echo.asm 2> errors | cmp - wanted
+./demo echo.asm < input 2> errors | cmp - wanted
+{ seq 1 200; echo -1; } > wanted
+for n in $(seq 1 200); do echo "$n"; sleep "0.0$((n % 2))"; done | ./demo echo.asm 2> errors | cmp - wanted
+
+# One with no `in` leaves its input unread, and doesn't wait for a pipe that stays open.
+save no_in.asm 'in: print 7 ; in r1'
+{ ./demo no_in.asm > output 2> errors; cmp - input; } < input
+mkfifo open
+timeout 20 ./demo no_in.asm <> open > output 2> errors
+echo 7 | diff - output

@@ -11,10 +11,10 @@ cd "$work"
 save() { printf '%s\n' "$2" | sed 's| / |\n|g' > "$1"; }
 fail() { echo "$1"; cat errors; exit 1; }
 
-# Takes a signal and a file, and sends the signal after a second.
+# Takes a signal, a file and maybe a pipe to read, and sends the signal after a second.
 interrupt() {
   code=0
-  timeout --foreground --preserve-status -k 20 -s "$1" 1 ./demo "$2" < /dev/null || code=$?
+  timeout --foreground --preserve-status -k 20 -s "$1" 1 ./demo "$2" <> "${3:-/dev/null}" || code=$?
   echo "$code" > code
 }
 
@@ -72,3 +72,13 @@ grep -q '^interrupted after' errors || fail "it doesn't say that the report is u
 # Ctrl-C at a terminal ends the reader too.
 interrupt INT bytes.asm 2> errors | timeout 2 sleep 9 || true
 check_end 130
+
+# It can be interrupted while it waits for input.
+save reading.asm 'in r1'
+mkfifo open
+interrupt INT reading.asm open 2> errors
+check_end 130
+diff - errors <<'END'
+warnings: 0, suppressed: 0, findings: 0
+interrupted after 0 steps
+END
