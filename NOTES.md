@@ -113,6 +113,8 @@
 - It writes the program's output as the run goes on. When the run ends, and after all of the output, it
   prints the report on standard error, even if it's empty, and then any fault. It exits with 0 if there's
   no finding or fault.
+- If the program has an `in` anywhere, it reads all of standard input before the run starts. Otherwise it
+  leaves standard input alone.
 - On SIGINT or SIGTERM it stops between two instructions, prints the report so far and then
   `interrupted after N steps`, and ends by that signal. The report waits for a slow reader to take the
   output.

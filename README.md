@@ -37,13 +37,13 @@ demo/ has a longer sample, and runs your own files too. A file of suppressions m
 
     stet build demo/main.stet -o tmp/demo && tmp/demo demo/point.asm
 
-It writes the program's output as it goes. If a bug keeps the program running, press Ctrl-C to get the
-report so far.
+A program that has an `in` gets the demo's standard input, and its output is written as it goes. If a bug
+keeps the program running, press Ctrl-C to get the report so far.
 
 ## Calls
 | Call | What it does |
 |-|-|
-| `assemble(source)` | Returns a Program, or fails with a SyntaxError. |
+| `assemble(source)` | Returns a Program, or fails with a SyntaxError. A Program's `reads_input()` says whether it has an `in`. |
 | `Machine.new(program, options)` | Makes a machine with everything unset. Options has `input`, `stack_size` (1 MiB, and under 1 GiB), `heap_size` (64 MiB, and up to 3 GiB) and `garbage`, the word that fresh registers and memory really hold (0). |
 | `run(warn, max_steps, max_bytes)` | Runs until it's `:halted`, or `:paused` after `max_steps`, if you give that. If you give `max_bytes`, it also pauses once it has copied, filled, written or reserved more than that. It calls `warn` with each Warning, and goes on unless `warn` fails. It fails with a Fault if the program crashes. |
 | `output`, `take_output()` | What the program has written. |

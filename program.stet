@@ -14,6 +14,9 @@ pub type Program {
   // So nothing overwrites a constant, and the stack pointer is never unset.
   claim every each in @instructions { writes_only_registers(each) }
 
+// Whether it has an `in`.
+pub fn Program.reads_input(self) -> Bool { @instructions.any(each => each.code is :input) }
+
 spec fn writes_only_registers(given: Instruction) -> Bool {
   if given.has_destination() { given.a < register_count }
 }

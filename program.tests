@@ -19,6 +19,9 @@ test "operands become slots, and a dotted label belongs to its routine" {
     == Place { line: 5, text: "blt r15, first, .loop", routine: "second" }
 }
 
+expect assemble("halt\nin r1").reads_input()
+expect not assemble("in: out in ; in r1").reads_input()
+
 expect parse_number("0xffffFFFFffffFFFF") == u64.max_value()
 expect parse_number("18446744073709551615") == u64.max_value()
 expect parse_number("-9223372036854775808") == u64(1) << 63

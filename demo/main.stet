@@ -1,8 +1,10 @@
 // Runs the assembly file that it's given, or else point.asm, and logs a report of its warnings.
-// A file of suppressions may follow. Exits with 1 if there's a finding or a fault.
-import bittracker { Fault, Machine, Report }
+// A file of suppressions may follow, and the program gets standard input. Exits with 1 if there's a
+// finding or a fault.
+import bittracker { Fault, Machine, Options, Report }
 import io
 import sockets { SignalQueue }
+import tasks
 import unix { SignalKind }
 
 const sample: Str = embed "point.asm"
@@ -38,7 +40,10 @@ fn Interrupt.has_come(edit self) -> Bool {
 }
 
 fn check(source: Str, suppressions: Str, take interrupt: Interrupt) -> u8 {
-  var machine = Machine.new(bittracker.assemble(source)), report = Report.new(suppressions)
+  program = bittracker.assemble(source)
+  var report = Report.new(suppressions)
+  input = if program.reads_input() { read_input(edit interrupt) } else { [] }
+  var machine = Machine.new(program, Options { input })
   run(edit machine, edit report, edit interrupt) catch problem {
     // Ctrl-C also ends the rest of a pipeline, so a closed pipe is no news then.
     if problem is Fault(_) or not interrupt.has_come() {
@@ -50,6 +55,23 @@ fn check(source: Str, suppressions: Str, take interrupt: Interrupt) -> u8 {
   print_report(report, machine, is_interrupted: interrupt.has_come())
   if interrupt.signal is some(signal) { Signals.exit_with_signal(signal) }
   if report.findings().is_empty() { 0 } else { 1 }
+}
+
+// Reads until the input ends or there's an interrupt. A read that runs out of time takes no bytes.
+fn read_input(edit interrupt: Interrupt) -> List<u8> {
+  var input = List<u8>()
+  while not interrupt.has_come() {
+    chunk = tasks.limit_waits(max_delay, io.read_stdin_chunk) catch io.Error {
+      reason: :busy | :canceled,
+      ..,
+    } {
+      continue
+    }
+
+    input.append(chunk else break)
+  }
+
+  input
 }
 
 // Runs until the program halts or is interrupted. However it ends, the output is written.
