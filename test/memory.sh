@@ -60,3 +60,16 @@ save printing.asm 'again: sub r1, r1, 1 / print r1 / bne r1, 0, again'
 check 10000 timeout 2 ./demo printing.asm
 save writing.asm 'fill 0, 0, 1000000 / again: write 0, 1000000 / jump again'
 check 20000 timeout 2 ./demo writing.asm
+
+letters() { head -c "$1" /dev/zero | tr '\0' a; }
+label=$(letters 50000)
+
+{ echo "$label:"; yes 'mov r1, 1' | head -n 20000; } > long.asm
+check 50000 ./demo long.asm
+echo 'print r2' >> long.asm
+check 50000 ./demo long.asm
+diff - errors <<END
+1x, first at step 20001: output depends on unset bits at line 20002 (\`print r2\`) in $label
+  from r2, as it was when the machine started
+warnings: 1, suppressed: 0, findings: 1
+END
