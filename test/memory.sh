@@ -68,8 +68,20 @@ label=$(letters 50000)
 check 50000 ./demo long.asm
 echo 'print r2' >> long.asm
 check 50000 ./demo long.asm
-diff - errors <<END
+cmp - errors <<END
 1x, first at step 20001: output depends on unset bits at line 20002 (\`print r2\`) in $label
   from r2, as it was when the machine started
 warnings: 1, suppressed: 0, findings: 1
 END
+
+# Whatever is long in a program, and whatever is repeated, loading takes memory in proportion to the
+# text. Each of these is a first line, and one to repeat, in which & is a count.
+for size in 60 600 60000; do
+  name=$(letters "$size")
+  for shape in "$name:|ret" "$name:|call 0" "$name:|.l&:" "$name:|.l&: jump .l&" \
+      ".$name:|ret" "; $name|l&: ret" "out $(echo "$name" | tr a 0)|out &"; do
+    { echo halt; echo "${shape%|*}"; seq 1 20000 | sed "s/.*/${shape#*|}/"; } > shape.asm
+    check $((5000 + 100 * $(wc -c < shape.asm) / 1024)) ./demo shape.asm
+    echo 'warnings: 0, suppressed: 0, findings: 0' | diff - errors
+  done
+done
