@@ -24,6 +24,7 @@
 12. A program that imports the package can be released, with no claim or proof of its own.
 13. A suppression never hides a bug that it doesn't match, even where two sources meet in one bit.
 14. Mixing garbage from ever more frames or blocks, made by the same calls, doesn't take ever more memory.
+15. The memory that a program takes to load is in proportion to its text. Labels aren't cut short or refused.
 
 ## Other rules
 - A comparison that the set bits already decide is quiet. So comparing `1???` with zero is quiet, and

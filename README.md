@@ -200,6 +200,8 @@ Where garbage from different makers meets in a bit, an instruction takes 0.1 to 
 calls, or a register. Such a word takes 64 bytes for each maker, or up to 64 times that if each bit is
 from another of its blocks. Copies of the word share that space.
 
+A program takes about 150 bytes for each instruction, and one copy of a long label.
+
 A page costs about 90 bytes until it's written, so setting a gibibyte takes 1.07 GiB. A mixed page
 takes another 4 KiB, which is reused but never given back. Until a page is wholly set, it also takes 64
 bytes for each place where its origin changes, up to 32 KiB, and more for a word with several origins.

@@ -150,7 +150,7 @@ pub fn Machine.take_output(edit self) -> List<u8> { replace(edit @output, []) }
 
 // The line of the instruction that's next, or none if there's none left to run.
 pub fn Machine.next_line(self) -> Int? {
-  if @is_halted or @fault is not none { none } else { @program.places.get(@next)?.line }
+  if @is_halted or @fault is not none { none } else { @program.lines.get(@next)?.number() }
 }
 
 pub fn Machine.register(self, number: Register) -> Word { @slots[number] }

@@ -337,11 +337,11 @@ spec fn Machine.has_warned(self, before: Machine, uses: [Use]) -> Bool {
 }
 
 spec fn Machine.is_at(self, site: Site) -> Bool {
-  @program.places.get(@next - 1)?.value == site.place
+  @program.place_of(@next - 1) == site.place
     and site.called_from.size == min(@calls.size, 8)
     and site.has_more_calls == (@calls.size > 8)
     and every n, place in site.called_from {
-      @program.places.get(@calls[@calls.size - 1 - n].return_to - 1) == place
+      @program.place_of(@calls[@calls.size - 1 - n].return_to - 1) == place.value
     }
 }
 

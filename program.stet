@@ -5,14 +5,43 @@ import ./word { compute }
 // Where an instruction was written. `routine` is the last label before it that has no dot.
 pub data Place { line: Int, text: Text, routine: Text? }
 
-// The instructions end with a `halt` that has no place, so a program can't run off its end.
+// A Place has its own copy of its routine's name. That's made in advance, to keep warnings quick,
+// only if the name is this short. Otherwise one label could be copied into every line of a program.
+const max_copied_name = 64
+
+// A line that has an instruction.
+pub type Line {
+  place: Frozen<Place>,         // Shared, since one warning can name many.
+  long_routine: Frozen<Text>?,  // The routine's name, if the place leaves it out.
+  routine_line: Int,            // Where the routine starts, or 0 above the first.
+}
+
+pub fn Line.number(self) -> Int { @place.line }
+
+pub inline fn Line.whole_place(self) -> Place {
+  routine = @long_routine else return @place.value
+  Place { ..@place.value, routine: routine.value }
+}
+
+pub inline fn Line.shared_place(self) -> Frozen<Place> {
+  if @long_routine is none { @place } else { Frozen.of(@whole_place()) }
+}
+
+// The instructions end with a `halt` that has no line, so a program can't run off its end.
 pub type Program {
   internal readonly instructions: List<Instruction>,
-  internal readonly places: List<Frozen<Place>>,  // Shared, since one warning can name many.
+  internal readonly lines: List<Line>,
   internal readonly constants: List<u64>,
 }
   // So nothing overwrites a constant, and the stack pointer is never unset.
   claim every each in @instructions { writes_only_registers(each) }
+
+// Where an instruction was written, for claims.
+pub spec fn Program.place_of(self, instruction: Int) -> Place? {
+  line = try @lines.get(instruction)
+  routine = line.long_routine else return line.place.value
+  Place { ..line.place.value, routine: routine.value }
+}
 
 // Whether it has an `in`.
 pub fn Program.reads_input(self) -> Bool { @instructions.any(each => each.code is :input) }
@@ -54,45 +83,48 @@ SyntaxError is Shown {
 // Reads assembly language, as README.md describes it. Fails at the first mistake that it finds.
 pub fn assemble(source: Str) -> Program fails SyntaxError {
   var assembler = Assembler {}
-  places = assembler.find_labels(source)
+  lines = assembler.find_labels(source)
   var instructions = List<Instruction>()
-  for place in places { instructions.push(assembler.translate(place)) }
+  for line in lines { instructions.push(assembler.translate(line)) }
   instructions.push(Instruction { code: :halt, a: 0, b: 0, c: 0 })
-  Program {
-    instructions,
-    places: places.map(place => Frozen.of(place)),
-    constants: assembler.slots.keys(),
-  }
+  Program { instructions, lines, constants: assembler.slots.keys() }
 }
 
-type Assembler { labels: Map<Text, Int> = Map(), slots: Map<u64, u32> = Map() }
+type Assembler { labels: Map<(Int, Text), Int> = Map(), slots: Map<u64, u32> = Map() }
   // A constant's slot follows from its place in the program's list of them.
   claim every at, entry in @slots.entry_list() { entry.value == first_constant + at }
 
 // The first pass. Returns the lines that have an instruction, without labels or comments.
-fn Assembler.find_labels(edit self, source: Str) -> List<Place> {
-  var places = List<Place>(), routine: Text? = none
+fn Assembler.find_labels(edit self, source: Str) -> List<Line> {
+  var lines = List<Line>(), routine: Text? = none, long_routine: Frozen<Text>? = none
+  var routine_line = 0
   for index, written in source.lines() {
     line = index + 1
     var text = written.cut(';').0.trim()
     if text.cut(':') is (label, some(rest)) {
       if not is_label(label) { fail SyntaxError { line, text: label, mistake: :bad_label } }
-      if not label.starts_with(".") { routine = label }
-      name = full_name(label, routine)
-      if @labels.has(name) {
+      if not label.starts_with(".") {
+        routine = if label.size <= max_copied_name { label } else { none }
+        long_routine = if routine is none { Frozen.of(copy label) } else { none }
+        routine_line = line
+      }
+
+      key = label_key(label, routine_line)
+      if @labels.has(key) {
         fail SyntaxError { line, text: label, mistake: :duplicate_label }
       }
 
-      @labels[name] = places.size
+      @labels[key] = lines.size
       text = rest.trim()
     }
 
     if not text.is_empty() {
-      places.push(Place { line, text: text.words().list().join(" "), routine })
+      place = Place { line, text: text.words().list().join(" "), routine }
+      lines.push(Line { place: Frozen.of(place), long_routine, routine_line })
     }
   }
 
-  places
+  lines
 }
 
 fn is_label(text: Str) -> Bool {
@@ -104,8 +136,8 @@ fn is_label(text: Str) -> Bool {
 }
 
 // A label that starts with a dot belongs to its routine.
-fn full_name(label: Str, routine: Text?) -> Text {
-  if label.starts_with(".") and routine is some(name) { name + label } else { label }
+fn label_key(label: Str, routine_line: Int) -> (Int, Text) {
+  (if label.starts_with(".") { routine_line } else { 0 }, label)
 }
 
 fn register_slot(text: Str) -> u32? {
@@ -131,20 +163,20 @@ fn parse_hex(digits: Str) -> u64? {
   number
 }
 
-fn Place.error(self, text: Str, mistake: Mistake) -> SyntaxError {
-  SyntaxError { line: @line, text, mistake }
+fn Line.error(self, text: Str, mistake: Mistake) -> SyntaxError {
+  SyntaxError { line: @number(), text, mistake }
 }
 
-fn Assembler.translate(edit self, place: Place) -> Instruction {
+fn Assembler.translate(edit self, line: Line) -> Instruction {
   claim if succeeds { writes_only_registers(result) }
 
-  (mnemonic, rest) = place.text.cut(' ')
+  (mnemonic, rest) = line.place.text.cut(' ')
   code = Code.all.first_where(each => each.mnemonic == mnemonic)
-    else fail place.error(mnemonic, :unknown_instruction)
+    else fail line.error(mnemonic, :unknown_instruction)
   var written = List<Str>()
   if rest is some(operands) { written = operands.split(',').list() }
   if written.size != code.operands.size {
-    fail place.error(mnemonic, :operand_count(code.operands.size))
+    fail line.error(mnemonic, :operand_count(code.operands.size))
   }
 
   var fields = List<u32>()
@@ -157,46 +189,45 @@ fn Assembler.translate(edit self, place: Place) -> Instruction {
       true
     }
 
-    fields.append(@operand(operand, written[at].trim(), place))
+    fields.append(@operand(operand, written[at].trim(), line))
   }
 
   fields.grow_to(3, 0)
   @without_twins(Instruction { code, a: fields[0], b: fields[1], c: fields[2] })
 }
 
-fn Assembler.operand(edit self, operand: Operand, text: Str, place: Place) -> List<u32> {
+fn Assembler.operand(edit self, operand: Operand, text: Str, line: Line) -> List<u32> {
   claim if succeeds and operand is :register { result.size == 1 and result[0] < register_count }
 
   match operand {
     :register => {
       if register_slot(text) is some(slot) and slot != stack_pointer { return [slot] }
-      fail place.error(text, :not_a_register)
+      fail line.error(text, :not_a_register)
     }
-    :value => [@value(text, place)]
-    :label => [@label(text, place)]
+    :value => [@value(text, line)]
+    :label => [@label(text, line)]
     :address => {
-      inside =
-        text.strip_prefix("[")?.strip_suffix("]") else fail place.error(text, :not_an_address)
+      inside = text.strip_prefix("[")?.strip_suffix("]") else fail line.error(text, :not_an_address)
       (base, offset) = match (inside.cut('+'), inside.cut('-')) {
         ((left, some(right)), _) => (left, "{right.trim()}")
         (_, (left, some(right))) => (left, "-{right.trim()}")
         else => (inside, "0")
       }
 
-      if base.is_blank() or offset.is_empty() { fail place.error(text, :not_an_address) }
-      [@value(base.trim(), place), @value(offset, place)]
+      if base.is_blank() or offset.is_empty() { fail line.error(text, :not_an_address) }
+      [@value(base.trim(), line), @value(offset, line)]
     }
   }
 }
 
-fn Assembler.value(edit self, text: Str, place: Place) -> u32 {
+fn Assembler.value(edit self, text: Str, line: Line) -> u32 {
   if register_slot(text) is some(slot) { return slot }
-  if is_label(text) { return @constant(@label(text, place)) }
-  @constant(parse_number(text) else fail place.error(text, :not_a_value))
+  if is_label(text) { return @constant(@label(text, line)) }
+  @constant(parse_number(text) else fail line.error(text, :not_a_value))
 }
 
-fn Assembler.label(self, text: Str, place: Place) -> u32 {
-  u32(@labels.get(full_name(text, place.routine)) else fail place.error(text, :unknown_label))
+fn Assembler.label(self, text: Str, line: Line) -> u32 {
+  u32(@labels.get(label_key(text, line.routine_line)) else fail line.error(text, :unknown_label))
 }
 
 fn Assembler.constant(edit self, number: u64) -> u32 {

@@ -103,21 +103,27 @@ Fault is Shown {
 }
 
 pub fn site_of(program: Program, instruction: Int, calls: Chain) -> Site {
-  claim program.places.get(instruction)?.value == result.place
+  claim program.place_of(instruction) == result.place
   claim result.has_more_calls == calls.has_more
 
   // It has each of the chain's calls, up to the first zero.
   claim result.called_from.size <= 8
     and calls.returns.get(result.called_from.size) is none | some(0)
-  claim every n, place in result.called_from { program.places.get(calls.returns[n] - 1) == place }
+  claim every n, place in result.called_from {
+    program.place_of(calls.returns[n] - 1) == place.value
+  }
 
   var called_from = List<Frozen<Place>>()
   for return_to in calls.returns {
     if return_to == 0 { break }
-    called_from.push(program.places[return_to - 1])
+    called_from.push(program.lines[return_to - 1].shared_place())
   }
 
-  Site { place: program.places[instruction].value, called_from, has_more_calls: calls.has_more }
+  Site {
+    place: program.lines[instruction].whole_place(),
+    called_from,
+    has_more_calls: calls.has_more,
+  }
 }
 
 pub fn source_of(program: Program, origin: Origin) -> Source {

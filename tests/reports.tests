@@ -177,3 +177,13 @@ test "a hidden source isn't kept as its finding's first, and hides no other of t
     and finding.first.sources is [:block(region)]
     and region.address == 0x10_1008
 }
+
+test "a routine has its whole name, and its own local labels, however long the name is" {
+  stem = "a".repeat(each(1, 62, 63, 64, 5000))
+  source = "{stem}1: jump .x / .x: call {stem}2 / halt / {stem}2: jump .x / .x: print r1 / ret"
+  [finding] = report_of(source).findings() else panic("there's one finding")
+  expect finding.first.site.place.routine == "{stem}2"
+  expect finding.first.site.called_from.map(call => call.routine) == ["{stem}1"]
+  expect report_of(source, "* {stem}1 *").suppressed_count == 1
+  expect report_of(source, "* {stem} *").suppressed_count == 0
+}
