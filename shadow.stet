@@ -158,6 +158,8 @@ inline fn Shadow.unshare(edit self, page: Int) {
   if shared <= all_unset {
     own = @copy_of(shared)
     prove is_own(own) and own < @pool.size and @pool[own] == (old @pool)[shared]
+
+    // This keeps the search short, which an importer's release depends on.
     prove @are_spare(@spare_unset, all_bits) and not @spare_unset.has(own)
     @pages[page].shadow = own
   }

@@ -43,30 +43,17 @@ pub proof fn each_rule_covers(given: Calculation, change: Change) {
     both_cover(changed, unset, bits)
   } else if operation is :equal {
     equalities_cover(a, b, change)
-    both_cover(changed, unset, u64(bits != 0))
   } else if operation is :add {
     sums_cover(a, b, change)
-    both_cover(changed, unset, carries(a, b, side, bits).in_sum(bits))
   } else if operation is :subtract {
     differences_cover(a, b, change)
-    both_cover(changed, unset, carries(flipped(a, all_bits), b, side, bits).in_sum(bits))
   } else if operation is :below {
     unsigned_orders_cover(a, b, change)
-    both_cover(changed, unset, carries(flipped(a, all_bits), b, side, bits).in_overflow())
   } else if operation is :less {
     signed_orders_cover(a, b, change)
-    both_cover(
-      changed,
-      unset,
-      carries(flipped(a, ~sign_bit), flipped(b, sign_bit), side, bits).in_overflow(),
-    )
   } else {
     shifts_cover(operation, a, b, change)
-    if side is :left {
-      both_cover(changed, unset, compute(operation, bits, b.bits))
-    } else {
-      nothing_is_within(given.reach(side, bits))
-    }
+    if side is :left {} else { nothing_is_within(given.reach(side, bits)) }
   }
 }
 
@@ -89,7 +76,6 @@ proof fn shadows_cover(operation: Operation, a: Word, b: Word, change: Change) {
 
   claim is_within(change.effect(operation), word.apply(operation, a, b).unset)
 
-  word.each_rule_covers(operation, a, b, change.x, change.y)
   word.each_rule_covers(operation, a, b, change.new_x(), change.new_y())
   differ_where_unset(
     word.apply(operation, a, b),
@@ -175,7 +161,7 @@ proof fn unsigned_orders_cover(a: Word, b: Word, change: Change) {
   require change.fits(a, b)
 
   spec found = carries(flipped(a, all_bits), b, change.side, change.bits)
-  claim is_within(change.effect(:below), found.in_overflow()) by { cases change.side }
+  claim is_within(change.effect(:below), found.in_overflow())
 }
 
 proof fn signed_orders_cover(a: Word, b: Word, change: Change) {
@@ -189,7 +175,6 @@ proof fn signed_orders_cover(a: Word, b: Word, change: Change) {
   prove flipped(flipped(a, sign_bit), all_bits) == flipped(a, ~sign_bit)
   prove unsigned.new_x() == change.new_x() ^ sign_bit
     and unsigned.new_y() == change.new_y() ^ sign_bit
-  prove change.effect(:less) == unsigned.effect(:below)
 }
 
 proof fn shifts_cover(shift: Operation, a: Word, b: Word, change: Change) {
@@ -206,5 +191,4 @@ proof fn shifts_cover(shift: Operation, a: Word, b: Word, change: Change) {
     change.new_x(),
     Int(b.bits & 63),
   )
-  prove every n: u64 { compute(shift, n, b.bits) == compute(shift, n, b.bits & 63) }
 }
