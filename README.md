@@ -73,8 +73,9 @@ output send new_packet   ; Its padding is never read.
 ```
 If a suppressed source's garbage is mixed with other garbage, each source that no suppression matches is
 still reported. Garbage that's been overwritten or masked off doesn't count. **Where the tracker can't
-tell whether it matters, it's reported and not suppressed.** That happens when garbage cancels out, as in
-`(x + y) - y`, and in a `mul`, `div` or `rem` of words with more than 8 unset bits in all.
+tell whether it matters, it's reported and not suppressed.** That happens when several bits hold the same
+garbage, which may then cancel out, as in `(x + y) - y`. It also happens in a `mul`, `div` or `rem` of
+words with more than 8 unset bits in all.
 
 ## The machine
 It has 64-bit registers `r0` to `r15`, and a stack pointer `sp` that a program can only read. Memory
@@ -113,8 +114,9 @@ copy isn't, and `shr r1, r1, r1` may lead to a false warning.
 
 ## What's proved
 Of a whole run (proved.stet, machine.stet and meaning.stet):
-- If a new machine's run gives no warning, not even a suppressed one, then with any other word for
-  `garbage` it takes as many steps, writes the same output, and halts, pauses or faults just the same.
+- If a new machine's run, with no `max_bytes`, gives no warning, not even a suppressed one, then with any
+  other word for `garbage` it takes as many steps, writes the same output, and halts, pauses or faults
+  just the same.
 - `r0` to `r15` and all of memory start out unset. Each instruction then does what the table above
   says. meaning.stet spells that out, with the shadows.
 - `warn` is called, in order, for each branch whose comparison is unset, and for each jump target,
@@ -174,6 +176,8 @@ Where these stop:
   be wrong. The same model checks each one's chain, and the bytes of a `write`.
 - That a suppression hides no source that it doesn't match. Random programs mix four blocks, and are
   reported under each choice of suppressions, beside a plain machine that tries other garbage in each.
+- That each operation says no more bits are reached than must be, in small cases, and that `mul`, `div`,
+  `rem` and a shift by an unset amount leave none out.
 - That pausing never changes a report, which warning and source a new finding keeps, the order of new
   findings, and which suppressions are unused. Reports of random programs are compared with a slow,
   plain one, and with those of paused runs. Reading suppressions and printing a report have examples.
@@ -184,6 +188,7 @@ Where these stop:
   beside a plain machine that reads the text itself.
 - That a program which imports the package can be released. Its release proves some of these claims
   again, so none of them needs a saved proof. slow/release.sh releases two, with an empty cache.
+- That `max_bytes` pauses a run when it should, how much memory loading takes, and all that the demo does.
 - That blocks never overlap, what a Fault says, the wording of messages, and the calls that only read
   a machine, such as `byte_at`.
 
@@ -192,13 +197,14 @@ bench/main.stet times it. On one core of a small server, an instruction takes 2 
 on set values, 6 to 13 ns in code that's full of calls or stores, and 20 to 30 ns in a loop over unset
 values. With two million live blocks, an `alloc` and a `free` take under 1 µs together. Filling all
 4 GiB of the largest machine and then copying it takes about 7 s. A `mul`, `div` or `rem` that mixes
-unset bits from two origins takes 2 to 4 µs. Giving a warning and adding it to a report takes about
+unset bits from two origins takes 2 to 10 µs. Giving a warning and adding it to a report takes about
 0.4 µs.
 
 Where garbage from different makers meets in a bit, an instruction takes 0.1 to 0.3 µs more, and another
 10 ns for each maker that has reached the word. A maker here is an `enter` or `alloc` under one chain of
-calls, or a register. Such a word takes 64 bytes for each maker, or up to 64 times that if each bit is
-from another of its blocks. Copies of the word share that space.
+calls, or a register. A warning about such a word takes about 0.3 µs more for each. The word takes 64
+bytes for each maker, or up to 64 times that if each bit is from another of its blocks. Copies of the word
+share that space.
 
 A program takes about 150 bytes for each instruction, and one copy of a long label.
 
