@@ -53,7 +53,7 @@ pub proof fn each_rule_covers(given: Calculation, change: Change) {
     signed_orders_cover(a, b, change)
   } else {
     shifts_cover(operation, a, b, change)
-    if side is :left {} else { nothing_is_within(given.reach(side, bits)) }
+    if side is :right { nothing_is_within(given.reach(side, bits)) }
   }
 }
 

@@ -52,7 +52,9 @@ fn check(edit report: Report, warning: Warning) {
 }
 
 fn main() {
-  var machine = Machine.new(bittracker.assemble(source), Options { garbage: 7 })
+  program = bittracker.assemble(source)
+  Console.print("{program.reads_input()}")
+  var machine = Machine.new(program, Options { garbage: 7 })
   var report = Report.new("* * legacy", depth: 1)
   loop {
     _ = machine.run(warning => check(edit report, warning), max_steps: 2) catch Stop(stop) {
@@ -61,7 +63,7 @@ fn main() {
     }
   }
 
-  _ = machine.run(warning => Console.print("told of step {warning.step}"), max_steps: 1)
+  _ = machine.run(warning => Console.print("told of step {warning.step}"), 1, max_bytes: 9)
   _ = machine.run(_ => {}) catch fault {
     Console.print("{fault}")
     :halted
@@ -75,6 +77,7 @@ fn main() {
 END
 
 check stopping "$work/stopping.stet" <<'END'
+false
 stopped at step 6
 told of step 7
 no block starts at 0x1, at line 7 (`free 1`) in main
