@@ -1,30 +1,23 @@
 # Notes
 
-## Open questions about the spec
-- **Should a warning that no suppression touches name every source that may reach its bits?** The
-  ticket wants a source that matters to be named, and no new name that doesn't. The tracker can't always
-  tell which do, as after a `rem` or a swap by `xor`s. So such a warning names one source for each bit,
-  which can be the wrong one (see "Other rules"). It's still reported, and its `suspects` has them all.
+There's no open question about the spec.
 
 ## Rules that must always hold
 1. If a bit that I never set could change a branch, an address or my output, I'm told, every time.
-2. Merely copying unset bytes never raises a warning, and nor does computing with them.
+2. Merely copying unset bytes never raises a warning, and nor does computing with them. A `cmov` never
+   warns or faults.
 3. A bit that I masked off with a known zero counts as set.
 4. A warning names the instruction that used the bit, and the stack frame or allocation that this
-   bit came from, not that of a neighbor.
+   bit came from, not that of a neighbor. Each is shown with the calls that were really running then.
 5. A page that's wholly set or wholly unset has no shadow page of its own, and sharing one never
    lets a write to one page show in another.
-6. Tracking doesn't change what my program computes.
+6. Tracking doesn't change what my program computes, and pausing a run never changes its report.
 7. No bug gets lost: every source of every warning is counted in a finding, unless a suppression of
-   mine matches that very source.
-8. A chain shows the calls that were really running at that moment.
-9. Pausing a run never changes its report.
-10. Repeating the same calls and warnings doesn't take ever more memory.
-11. A `cmov` itself never warns and never faults.
-12. A program that imports the package can be released, with no claim or proof of its own.
-13. A suppression never hides a bug that it doesn't match, even where two sources meet in one bit.
-14. Mixing garbage from ever more frames or blocks, made by the same calls, doesn't take ever more memory.
-15. The memory that a program takes to load is in proportion to its text. Labels aren't cut short or refused.
+   mine matches that very source. That holds even where two sources meet in one bit.
+8. Repeating the same calls doesn't take ever more memory, however many warnings they give, and however
+   many of their frames or blocks have their garbage mixed.
+9. The memory that a program takes to load is in proportion to its text.
+10. A program that imports the package can be released, with no claim or proof of its own.
 
 ## Other rules
 - A comparison that the set bits already decide is quiet. So comparing `1???` with zero is quiet, and
@@ -58,7 +51,7 @@
 - A condition is decided if it's a known zero, or has a known one anywhere. Then `d` gets the chosen
   value with its shadow and origins, and the other value and the condition leave no trace.
 - Otherwise `d` gets the bits that the real condition chooses, and a bit is set only if it's set and
-  the same in both values. The `cmov` is quiet.
+  the same in both values.
 - A register that's two of the operands holds the same garbage in both. So `cmov r1, r1, 0` gives a
   known zero, and `cmov r1, r2, r1` changes nothing.
 - The unset bits of the value that's really chosen keep their origins. Any other unset bit is blamed on
@@ -66,6 +59,7 @@
   its most significant unset bit.
 
 ### Where sources meet
+- A warning that no suppression touches names one source for each bit, even if more may reach it.
 - A warning's suspects are all the sources that may reach its bits, named or not. Of the frames or blocks
   that one instruction made under the same 8 calls, one that reaches a bit stands for all that do.
 - A source reaches a bit of a result if other garbage in its bits could change that bit, supposing that
@@ -76,7 +70,7 @@
   unless the two values are one register.
 - If a suppression matches any of a warning's suspects, they all count as its sources, for its findings
   and for which suppressions are used. A `write`'s findings then have every byte that their source may
-  reach. Otherwise only the named sources count.
+  reach.
 
 ### Chains and bytes
 - A warning, a fault, a frame and a block each have a chain: the running calls, innermost first, up to
@@ -114,8 +108,7 @@
 - It writes the program's output as the run goes on. When the run ends, and after all of the output, it
   prints the report on standard error, even if it's empty, and then any fault. It exits with 0 if there's
   no finding or fault.
-- If the program has an `in` anywhere, it reads all of standard input before the run starts. Otherwise it
-  leaves standard input alone.
+- Only if the program has an `in` somewhere, it reads all of standard input before the run starts.
 - On SIGINT or SIGTERM it stops between two instructions, prints the report so far and then
   `interrupted after N steps`, and ends by that signal. The report waits for a slow reader to take the
   output.
