@@ -22,6 +22,21 @@ check() {
   [ "$code" = "$wanted" ] || { echo "demo $* exited with $code, not $wanted"; exit 1; }
 }
 
+# With no arguments, it runs its sample.
+check 1 <<'END'
+1x, first at step 16: a branch depends on unset bits at line 12 (`beq r3, 0, .sum`) in main
+  from the 16-byte block at 0x101000, made at line 21 (`alloc r1, 16`) in make_point, called from line 3
+1x, first at step 36: output depends on unset bits at line 16 (`print r1`) in main
+  from the 8-byte stack frame at 0x100fe0, made at line 30 (`enter 8`) in sum, called from line 15
+warnings: 2, suppressed: 0, findings: 2
+END
+printf '42\n1\n6\n' | diff - output
+
+check 2 one two three <<'END'
+give an assembly file and maybe a suppression file, or none for the sample
+END
+diff /dev/null output
+
 save quiet.asm 'print 7'
 check 0 quiet.asm <<'END'
 warnings: 0, suppressed: 0, findings: 0

@@ -131,3 +131,48 @@ test "a write's finding has the bytes that my garbage reaches under legacy's too
     warnings: 1, suppressed: 0, findings: 1
     """
 }
+
+test "two makers that differ only in an outer call are told apart" {
+  expect report_of(
+    "main: call mine / load8 r2, [r1] / call legacy / load8 r3, [r1] / add r3, r3, r2 / print r3"
+      + " / halt / mine: call new / ret / legacy: call new / ret / new: call xmalloc / ret"
+      + " / xmalloc: alloc r1, 8 / ret"
+  ) == """
+    1x, first at step 18: output depends on unset bits at line 6 (`print r3`) in main
+      from the 8-byte block at 0x101000, made at line 14 (`alloc r1, 8`) in xmalloc, called from line 12, from line 8, from line 1
+    warnings: 1, suppressed: 0, findings: 1
+    """
+}
+
+test "unreserved memory is told apart from the first instruction's block" {
+  expect report_of(
+    "legacy: alloc r1, 8 / main: load8 r3, [r1] / load8 r2, [0] / add r3, r3, r2 / print r3"
+  ) == """
+    1x, first at step 5: output depends on unset bits at line 5 (`print r3`) in main
+      from memory that was never in a stack frame or a block
+    warnings: 1, suppressed: 0, findings: 1
+    """
+}
+
+test "each source that meets legacy's in a size is reported" {
+  expect report_of(
+    "main: call legacy / load8 r3, [r1] / xor r3, r3, r4 / xor r3, r3, r5 / fill 0, 0, r3 / {legacy}"
+  ) == """
+    1x, first at step 7: an address depends on unset bits at line 5 (`fill 0, 0, r3`) in main
+      from r4, as it was when the machine started
+    1x, first at step 7: an address depends on unset bits at line 5 (`fill 0, 0, r3`) in main
+      from r5, as it was when the machine started
+    warnings: 1, suppressed: 0, findings: 2
+    """
+}
+
+test "a lone bit keeps its sources when it's both the condition and the offered value" {
+  expect report_of(
+    "main: call legacy / load8 r3, [r1] / xor r3, r3, r2 / and r3, r3, 1 / mov r4, 0"
+      + " / cmov r4, r3, r3 / print r4 / {legacy}"
+  ) == """
+    1x, first at step 9: output depends on unset bits at line 7 (`print r4`) in main
+      from r2, as it was when the machine started
+    warnings: 1, suppressed: 0, findings: 1
+    """
+}
