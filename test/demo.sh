@@ -71,6 +71,16 @@ error: no block starts at 0x1, at line 4 (`free 1`) in g, called from line 2, fr
 END
 echo 0 | diff - output
 
+# If the last of the output can't be written, that's the error, and the run wasn't cut short.
+for ended in quiet.asm crash.asm; do
+  code=0
+  ./demo "$ended" in_f > /dev/full 2> errors || code=$?
+  [ "$code" = 1 ] || { echo "demo $ended exited with $code on a full disk"; exit 1; }
+  grep -q '^warnings: ' errors
+  [ "$(grep -c '^interrupted\|^error' errors)" = 1 ]
+  [ "$(tail -n 1 errors)" = 'error: "standard output": the disk is full' ]
+done
+
 # One warning with a million sources.
 save wide.asm 'mov r2, 1000000 / next: alloc r1, 64 / sub r2, r2, 1 / bne r2, 0, next / write 0x101000, 64000000'
 check 1 wide.asm <<'END'

@@ -1,5 +1,5 @@
 // Reports of bits that several sources reach, as a user would meet them. A " / " separates lines.
-import bittracker { Machine, Report }
+import bittracker { Machine, Report, Warning }
 
 fn report_of(source: Str, suppressions: Str = "* * legacy") -> Text {
   var machine = Machine.new(bittracker.assemble(source.replace(" / ", "\n")))
@@ -175,4 +175,22 @@ test "a lone bit keeps its sources when it's both the condition and the offered 
       from r2, as it was when the machine started
     warnings: 1, suppressed: 0, findings: 1
     """
+}
+
+test "suspects begin with all the named sources, even those that come after sources have met" {
+  (using, bytes) = each(
+    ("copy r1, r3, 1", List<Text>()),
+    (
+      "fill 0, 0, 16 / store1 [0], r1 / store1 [8], r3 / write 0, 16",
+      ["0 (1 in all)", "8 (1 in all)", "0 (1 in all)"],
+    ),
+  )
+
+  var machine = Machine.new(bittracker.assemble("xor r1, r1, r2 / {using}".replace(" / ", "\n")))
+  var found = List<Warning>()
+  expect machine.run(warning => found.push(warning)) == :halted
+  [warning] = found else panic("there's one warning")
+  expect warning.sources == [:register(1), :register(3)]
+  expect warning.suspects == [:register(1), :register(3), :register(2)]
+  expect warning.suspect_bytes.map(offsets => "{offsets}") == bytes
 }

@@ -1,5 +1,5 @@
 // Reports, as a user would meet them. A " / " separates lines here.
-import bittracker { Depth, Fault, Machine, Report }
+import bittracker { Depth, Fault, Machine, Report, Warning }
 
 fn start(source: Str) -> Machine {
   Machine.new(bittracker.assemble(source.replace(" / ", "\n")))
@@ -176,6 +176,18 @@ test "a hidden source isn't kept as its finding's first, and hides no other of t
   expect finding.count == 1
     and finding.first.sources is [:block(region)]
     and region.address == 0x10_1008
+}
+
+test "a warning that an importer has edited loses no source, even if its suspects leave one out" {
+  [one, other] = report_of(two_blocks).findings() else panic("there are two findings")
+  var report = Report.new("* * b")
+  report.add(Warning {
+    ..one.first,
+    suspects: other.first.sources,
+    suspect_bytes: other.first.bytes,
+  })
+
+  expect report.findings() == [one]
 }
 
 test "a routine has its whole name, and its own local labels, however long the name is" {
