@@ -1,8 +1,5 @@
 // Examples of each rule, as a user would meet it. Instructions are separated by " / " here.
-
-fn start(source: Str, options: Options = Options {}) -> Machine {
-  Machine.new(assemble(source.replace(" / ", "\n")), options)
-}
+import ./tests/helpers { only_warning, run_quietly, start, warnings_of }
 
 fn summary(warning: Warning) -> Text {
   sources = warning.sources.map(source => match source {
@@ -15,11 +12,7 @@ fn summary(warning: Warning) -> Text {
   "{warning.use.name} {warning.site.place.line}: {sources.join(", ")}"
 }
 
-fn warnings(source: Str) -> List<Text> {
-  var tracked = start(source), found = List<Text>()
-  expect tracked.run(warning => found.push(summary(warning))) == :halted
-  found
-}
+fn warnings(source: Str) -> List<Text> { warnings_of(source).map(summary) }
 
 expect warnings("beq r1, 0, end / end: halt") == ["branch 1: r1"]
 expect warnings("and r1, r1, 1 / add r1, r1, 3 / jump r1 / halt") == ["branch 3: r1"]
@@ -180,8 +173,7 @@ test "one unset bit, in any place, survives each way of copying it" {
 
   for place in 0..64 {
     bit = u64(1) << place
-    var tracked = start("fill 0, 0, 9999 / and r1, r9, {bit} / {copying}")
-    expect tracked.run(warning => panic("{warning}")) == :halted
+    tracked = run_quietly("fill 0, 0, 9999 / and r1, r9, {bit} / {copying}")
     expect tracked.register(2) == Word { bits: 0, unset: bit }
   }
 }
@@ -199,13 +191,6 @@ test "a long write is reported for one unset bit, wherever that is" {
 test "a write of a mebibyte is reported for its last byte" {
   expect warnings("alloc r1, 0x100000 / fill r1, 0, 0xfffff / write r1, 0x100000")
     == ["output 3: block 1"]
-}
-
-fn only_warning(source: Str) -> Warning {
-  var tracked = start(source), found = List<Warning>()
-  expect tracked.run(warning => found.push(warning)) == :halted
-  [warning] = found else panic("there were {found.size} warnings")
-  warning
 }
 
 fn regions(warning: Warning) -> List<Region> {
@@ -247,8 +232,7 @@ test "the padding of a frame or a block is unset too, and its neighbors are left
   )
 
   // The stack ends where the heap starts.
-  var tracked = start("fill {0x10_1000 - 32}, 7, 64 / {reserve}")
-  expect tracked.run(warning => panic("{warning}")) == :halted
+  tracked = run_quietly("fill {0x10_1000 - 32}, 7, 64 / {reserve}")
   for offset in -32..32 {
     expect tracked.byte_at(0x10_1000 + offset)
       == Word { bits: 7, unset: if from <= offset < to { 0xff } else { 0 } }

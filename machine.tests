@@ -1,13 +1,5 @@
 // Instructions are separated by " / " here.
-fn start(source: Str, options: Options = Options {}) -> Machine {
-  Machine.new(program.assemble(source.replace(" / ", "\n")), options)
-}
-
-fn output_of(source: Str, options: Options = Options {}) -> Text {
-  var machine = start(source, options)
-  expect machine.run(warning => panic("{warning}")) == :halted
-  machine.take_output().utf8_lossy()
-}
+import ./tests/helpers { output_of, start }
 
 expect output_of("") == ""
 expect output_of("in r1 / out r1 / in r1 / print r1", Options { input: ['a'] }) == "a-1\n"

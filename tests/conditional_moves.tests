@@ -1,23 +1,11 @@
 // Conditional moves, as a user would meet them. A " / " separates lines here.
-import bittracker { Machine, Options, Report, Source, Warning, Word }
-
-fn start(source: Str, garbage: u64 = 0) -> Machine {
-  Machine.new(bittracker.assemble(source.replace(" / ", "\n")), Options { garbage })
-}
-
-fn run_quietly(source: Str, garbage: u64 = 0) -> Machine {
-  var machine = start(source, garbage)
-  expect machine.run(warning => panic("{warning}")) == :halted
-  machine
-}
-
-fn output_of(source: Str) -> Text { run_quietly(source).output.utf8_lossy() }
+import bittracker { Options, Report, Source, Warning, Word }
+import ./helpers { output_of, run_quietly, start, warnings_of }
 
 // The line of each warning, and its sources.
 fn warnings(source: Str, garbage: u64 = 0) -> List<(Int, List<Source>)> {
-  var machine = start(source, garbage), found = List<Warning>()
-  expect machine.run(warning => found.push(warning)) == :halted
-  found.map(warning => (warning.site.place.line, warning.sources))
+  warnings_of(source, Options { garbage })
+    .map(warning => (warning.site.place.line, warning.sources))
 }
 
 test "a maximum takes the same steps either way" {
@@ -70,7 +58,7 @@ test "a known one decides a condition, whatever its other bits are" {
 test "a choice that garbage makes is reported where it's used, and blamed on the condition" {
   garbage = each(0, u64.max_value())
   choice = "and r2, r9, {u64(1) << each(0..64)} / mov r1, 4 / cmov r1, r2, 6"
-  expect run_quietly(choice, garbage).register(1)
+  expect run_quietly(choice, Options { garbage }).register(1)
     == Word { bits: if garbage == 0 { 4 } else { 6 }, unset: 2 }
   for use in ["print r1", "beq r1, 4, end / end:", "load1 r3, [r1]"] {
     expect warnings("{choice} / {use}", garbage) == [(4, [:register(9)])]
@@ -142,7 +130,7 @@ fn check_choice(words: [Word; 3], masks: [u64], condition: Int, offered: Int) {
 
   source.add("cmov r0, r{condition}, r{offered}\n")
   for mask in masks { source.add("and r3, r0, {mask}\nprint r3\n") }
-  var machine = Machine.new(bittracker.assemble(source), Options { stack_size: 0, heap_size: 0 })
+  var machine = start(source, Options { stack_size: 0, heap_size: 0 })
   var found = List<Warning>()
   expect machine.run(warning => found.push(warning)) == :halted
 

@@ -1,10 +1,10 @@
 // What the tracker misses or gets wrong, as README.md warns. A " / " separates lines here.
-import bittracker { Machine, Report }
+import bittracker { Report }
+import ./helpers { start }
 
 // What a program prints, and then its report.
 fn transcript(source: Str, suppressions: Str = "") -> Text {
-  var machine = Machine.new(bittracker.assemble(source.replace(" / ", "\n")))
-  var report = Report.new(suppressions)
+  var machine = start(source), report = Report.new(suppressions)
   expect machine.run(warning => report.add(warning)) == :halted
   "{machine.output.utf8_lossy()}{report}"
 }

@@ -1,11 +1,8 @@
 // Reports of bits that several sources reach, as a user would meet them. A " / " separates lines.
-import bittracker { Machine, Report, Warning }
+import ./helpers { only_warning, report_of }
 
-fn report_of(source: Str, suppressions: Str = "* * legacy") -> Text {
-  var machine = Machine.new(bittracker.assemble(source.replace(" / ", "\n")))
-  var report = Report.new(suppressions)
-  expect machine.run(warning => report.add(warning)) == :halted
-  "{report}"
+fn shown(source: Str, suppressions: Str = "* * legacy") -> Text {
+  "{report_of(source, suppressions)}"
 }
 
 const legacy = "halt / legacy: alloc r1, 8 / ret"
@@ -18,7 +15,7 @@ const suppressed = "warnings: 1, suppressed: 1, findings: 0"
 
 test "my bug is reported though legacy's garbage reaches the same bits" {
   mixing = each("add r3, r3, r2", "add r3, r2, r3", "cmov r3, r2, 5")
-  expect report_of("{two_words} / {mixing} / print r3 / {legacy}") == """
+  expect shown("{two_words} / {mixing} / print r3 / {legacy}") == """
     1x, first at step 8: output depends on unset bits at line 6 (`print r3`) in main
       {mine}
     warnings: 1, suppressed: 0, findings: 1
@@ -26,7 +23,7 @@ test "my bug is reported though legacy's garbage reaches the same bits" {
 }
 
 test "so is a branch on a word whose higher bits are legacy's" {
-  expect report_of(
+  expect shown(
     "main: alloc r1, 8 / load1 r2, [r1] / call legacy / load8 r3, [r1] / shl r3, r3, 8"
       + " / or r3, r3, r2 / beq r3, 0, .x / .x: {legacy}"
   ) == """
@@ -37,7 +34,7 @@ test "so is a branch on a word whose higher bits are legacy's" {
 }
 
 test "my bug outlasts any number of legacy's blocks" {
-  expect report_of(
+  expect shown(
     "main: alloc r1, 8 / load8 r3, [r1] / mov r5, 1000 / .next: call legacy / load8 r2, [r1]"
       + " / add r3, r2, r3 / free r1 / sub r5, r5, 1 / bne r5, 0, .next / print r3 / {legacy}"
   ) == """
@@ -48,15 +45,15 @@ test "my bug outlasts any number of legacy's blocks" {
 }
 
 test "a warning stays suppressed if only legacy's garbage reaches its bits" {
-  expect report_of("{two_words} / shl r2, r2, 8 / add r3, r3, r2 / out r3 / {legacy}") == suppressed
-  expect report_of(
+  expect shown("{two_words} / shl r2, r2, 8 / add r3, r3, r2 / out r3 / {legacy}") == suppressed
+  expect shown(
     "main: call legacy / load8 r2, [r1] / call legacy / load8 r3, [r1] / add r3, r3, r2 / print r3"
       + " / {legacy}"
   ) == suppressed
 }
 
 fn names_mine(steps: Str) -> Bool {
-  report = report_of("{two_words} / {steps} / {legacy}")
+  report = shown("{two_words} / {steps} / {legacy}")
   expect report.contains(mine) or report == suppressed
   report.contains(mine)
 }
@@ -106,25 +103,25 @@ test "my garbage is reported if it's not known to have canceled out" {
 
 test "a warning stays suppressed however many matched makers meet in it" {
   adding = " / call legacy / load8 r2, [r1] / add r3, r3, r2".repeat(300)
-  expect report_of("main: mov r3, 0{adding} / print r3 / {legacy}") == suppressed
+  expect shown("main: mov r3, 0{adding} / print r3 / {legacy}") == suppressed
   expect names_mine("add r3, r3, r2{adding} / print r3")
 }
 
 test "a suppression is used if it matches any of the sources that meet" {
   program = "main: call legacy / load8 r2, [r1] / call old / load8 r3, [r1] / add r3, r3, r2"
     + " / print r3 / {legacy} / old: alloc r1, 8 / ret"
-  expect report_of(program, "* * legacy\n* * old\n* * new")
+  expect shown(program, "* * legacy\n* * old\n* * new")
     == "{suppressed}\nunused suppression at line 3"
 }
 
 test "unless a suppression matches one of the sources that meet, just one is named" {
-  report = report_of("{two_words} / add r3, r2, r3 / print r3 / {legacy}", each("", "branch * *"))
+  report = shown("{two_words} / add r3, r2, r3 / print r3 / {legacy}", each("", "branch * *"))
   expect report.contains(mine) and report.contains("findings: 1")
 }
 
 test "a write's finding has the bytes that my garbage reaches under legacy's too" {
   steps = "fill 0, 0, 24 / add r3, r3, r2 / store2 [3], r3 / store1 [20], r2 / write 0, 24"
-  expect report_of("{two_words} / {steps} / {legacy}") == """
+  expect shown("{two_words} / {steps} / {legacy}") == """
     1x, first at step 11: output depends on unset bits at line 9 (`write 0, 24`) in main
       {mine}
         in bytes 3-4, 20 (3 in all)
@@ -133,7 +130,7 @@ test "a write's finding has the bytes that my garbage reaches under legacy's too
 }
 
 test "two makers that differ only in an outer call are told apart" {
-  expect report_of(
+  expect shown(
     "main: call mine / load8 r2, [r1] / call legacy / load8 r3, [r1] / add r3, r3, r2 / print r3"
       + " / halt / mine: call new / ret / legacy: call new / ret / new: call xmalloc / ret"
       + " / xmalloc: alloc r1, 8 / ret"
@@ -145,7 +142,7 @@ test "two makers that differ only in an outer call are told apart" {
 }
 
 test "unreserved memory is told apart from the first instruction's block" {
-  expect report_of(
+  expect shown(
     "legacy: alloc r1, 8 / main: load8 r3, [r1] / load8 r2, [0] / add r3, r3, r2 / print r3"
   ) == """
     1x, first at step 5: output depends on unset bits at line 5 (`print r3`) in main
@@ -155,7 +152,7 @@ test "unreserved memory is told apart from the first instruction's block" {
 }
 
 test "each source that meets legacy's in a size is reported" {
-  expect report_of(
+  expect shown(
     "main: call legacy / load8 r3, [r1] / xor r3, r3, r4 / xor r3, r3, r5 / fill 0, 0, r3 / {legacy}"
   ) == """
     1x, first at step 7: an address depends on unset bits at line 5 (`fill 0, 0, r3`) in main
@@ -167,7 +164,7 @@ test "each source that meets legacy's in a size is reported" {
 }
 
 test "a lone bit keeps its sources when it's both the condition and the offered value" {
-  expect report_of(
+  expect shown(
     "main: call legacy / load8 r3, [r1] / xor r3, r3, r2 / and r3, r3, 1 / mov r4, 0"
       + " / cmov r4, r3, r3 / print r4 / {legacy}"
   ) == """
@@ -186,10 +183,7 @@ test "suspects begin with all the named sources, even those that come after sour
     ),
   )
 
-  var machine = Machine.new(bittracker.assemble("xor r1, r1, r2 / {using}".replace(" / ", "\n")))
-  var found = List<Warning>()
-  expect machine.run(warning => found.push(warning)) == :halted
-  [warning] = found else panic("there's one warning")
+  warning = only_warning("xor r1, r1, r2 / {using}")
   expect warning.sources == [:register(1), :register(3)]
   expect warning.suspects == [:register(1), :register(3), :register(2)]
   expect warning.suspect_bytes.map(offsets => "{offsets}") == bytes

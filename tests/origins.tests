@@ -2,6 +2,7 @@
 // unset byte. A warning has to name exactly the labels of the bytes that were used.
 import bittracker { Machine, Offsets, Options, Region, Run, Site, Source, Warning }
 import random { Rng }
+import ./helpers { start }
 
 const page = 4096
 const stack_top = 4 * page
@@ -159,14 +160,14 @@ fn Model.follow(edit self, step: Step, line: Int, machine: Machine) -> List<Labe
 
 // Where each label is among the bytes, from a whole list of its runs.
 fn offsets_of(bytes: [Label?]) -> Map<Label, Offsets> {
-  var runs = Map<Label, List<Run>>(), start = 0
+  var runs = Map<Label, List<Run>>(), first = 0
   for end in 1..=bytes.size {
-    if end < bytes.size and bytes[end] == bytes[start] { continue }
-    if bytes[start] is some(label) {
-      runs.get_or_insert(label, []).push(Run { first: start, last: end - 1 })
+    if end < bytes.size and bytes[end] == bytes[first] { continue }
+    if bytes[first] is some(label) {
+      runs.get_or_insert(label, []).push(Run { first, last: end - 1 })
     }
 
-    start = end
+    first = end
   }
 
   Map.of_pairs(
@@ -188,7 +189,7 @@ test "a warning names the instruction, its calls, and exactly where the bytes it
   steps = random_steps(edit rng)
   source = List.filled_by(steps.size, at => steps[at].written_at(at + 1)).join("\n")
   options = Options { stack_size: stack_top - page, heap_size: memory_size - stack_top }
-  var machine = Machine.new(bittracker.assemble(source), options), model = Model {}
+  var machine = start(source, options), model = Model {}
   for at, step in steps {
     var warnings = List<Warning>()
     _ = machine.run(warning => warnings.push(warning), max_steps: 1)

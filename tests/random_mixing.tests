@@ -1,8 +1,9 @@
 // Runs random programs that mix the garbage of four blocks and then use it, under every choice of
 // blocks to suppress. A plain machine finds out which blocks matter, by trying other garbage in
 // each.
-import bittracker { Machine, Options, Report, Warning }
+import bittracker { Report, Warning }
 import random { Rng }
+import ./helpers { start_beside_plain }
 import ./plain { Plain }
 
 const block_count = 4
@@ -97,11 +98,8 @@ fn blocks_that_matter(edit rng: Rng, lines: [Text]) -> Set<Int> {
   found
 }
 
-// Instruction n is the whole of the routine Ln.
-fn report_of(lines: [Text], hidden: [Int]) -> Report {
-  source = List.filled_by(lines.size, at => "L{at}: {lines[at]}").join("\n")
-  var machine =
-    Machine.new(bittracker.assemble(source), Options { stack_size: 4096, heap_size: 4096 })
+fn report_hiding(lines: [Text], hidden: [Int]) -> Report {
+  var machine = start_beside_plain(lines)
   var report = Report.new(hidden.map(block => "* * L{block}").join("\n"))
   _ = machine.run(warning => report.add(warning), max_steps: lines.size)
   report
@@ -128,7 +126,7 @@ test "no suppression hides a block that matters, unless it matches that block" {
 
   mattering = blocks_that_matter(edit rng, lines)
   for hidden in every_choice() {
-    report = report_of(lines, hidden)
+    report = report_hiding(lines, hidden)
     unmatched = mattering.difference(Set.of(hidden))
     expect unmatched.is_empty() or not report.findings().is_empty()
     expect not named_in(report).has_any(Set.of(hidden))
@@ -148,7 +146,7 @@ test "a block whose garbage was overwritten, masked off or shifted out doesn't c
 
   mattering = blocks_that_matter(edit rng, lines)
   for hidden in every_choice() {
-    report = report_of(lines, hidden)
+    report = report_hiding(lines, hidden)
     expect mattering.has_all(named_in(report))
     for at, block in hidden {
       expect report.unused_suppressions().has(at + 1) != mattering.has(block)

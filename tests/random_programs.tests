@@ -1,6 +1,7 @@
 // Runs random programs on the package's machine and on a plain one, an instruction at a time.
-import bittracker { Fault, Machine, Options, Site, Word }
+import bittracker { Fault, Machine, Site, Word }
 import random { Rng }
+import ./helpers { start_beside_plain }
 import ./plain { Plain, memory_size }
 
 fn pick(edit rng: Rng, choices: Str) -> Text {
@@ -51,13 +52,6 @@ fn random_program(edit rng: Rng) -> List<Text> {
   lines
 }
 
-fn start(lines: [Text], garbage: u64) -> Machine {
-  var source = ""
-  for at, line in lines { source.add("L{at}: {line}\n") }
-  program = bittracker.assemble(source + "L{lines.size}:")
-  Machine.new(program, Options { stack_size: 4096, heap_size: 4096, garbage })
-}
-
 data Step { has_warned: Bool = false, has_crashed: Bool = false }
 
 fn take_step(edit machine: Machine) -> Step {
@@ -85,7 +79,8 @@ fn agrees(word: Word, bits: u64) -> Bool { ((word.bits ^ bits) & ~word.unset) ==
 test "tracking doesn't change what a program computes" {
   var rng = random.new(each(0..300))
   (lines, garbage) = (random_program(edit rng), rng.next())
-  var machine = start(lines, garbage), plain = Plain { registers: [garbage; 16], sp: 8192 }
+  var machine = start_beside_plain(lines, garbage)
+  var plain = Plain { registers: [garbage; 16], sp: 8192 }
   while plain.next < lines.size and machine.steps < max_steps {
     step = take_step(edit machine)
     expect step.has_crashed == follow(edit plain, lines, machine, at => garbage.le_bytes()[at % 8])
@@ -106,7 +101,7 @@ test "tracking doesn't change what a program computes" {
 test "without a warning, other garbage changes no branch, output or set bit" {
   var rng = random.new(each(1000..1300))
   lines = random_program(edit rng)
-  var machine = start(lines, 0), plain = Plain { registers: [0; 16], sp: 8192 }
+  var machine = start_beside_plain(lines), plain = Plain { registers: [0; 16], sp: 8192 }
   while plain.next < lines.size and machine.steps < max_steps {
     before = copy machine
     step = take_step(edit machine)
@@ -151,7 +146,7 @@ test "only a branch, an address or output ever warns" {
     if line.starts_with("and r5") { line = "mov r5, 5" }
   }
 
-  var machine = start(lines, rng.next())
+  var machine = start_beside_plain(lines, rng.next())
   _ = machine.run(warning => {
     mnemonic = warning.site.place.text.cut(' ').0
     expect warning.use == if mnemonic.starts_with("b") { :branch } else { :output }
@@ -178,7 +173,7 @@ test "a warning and a fault show the calls that are running, as calls come and g
     }
   }
 
-  var machine = start(lines, 0), plain = Plain { registers: [0; 16], sp: 8192 }
+  var machine = start_beside_plain(lines), plain = Plain { registers: [0; 16], sp: 8192 }
   while plain.next < lines.size and machine.steps < max_steps {
     _ = machine.run(
       warning => check_calls(warning.site, plain.calls),

@@ -1,7 +1,8 @@
 // Runs random programs that are full of calls, and compares their reports with one that's worked
 // out slowly from a list of all their warnings.
-import bittracker { Depth, Finding, Machine, Options, Report, Site, Source, Warning }
+import bittracker { Depth, Finding, Options, Report, Site, Source, Warning }
 import random { Rng }
+import ./helpers { start }
 
 const routines: List<Text> = ["a", "b", "c", "d"]
 
@@ -109,8 +110,7 @@ const total_steps = 600
 
 // Runs up to the total, or to a halt or a fault, with a pause after each `stride` steps.
 fn run(source: Str, stride: Size, edit report: Report) -> List<Warning> {
-  var machine =
-    Machine.new(bittracker.assemble(source), Options { stack_size: 4096, heap_size: 8192 })
+  var machine = start(source, Options { stack_size: 4096, heap_size: 8192 })
   var warnings = List<Warning>()
   while machine.steps < total_steps {
     status = machine.run(

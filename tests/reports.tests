@@ -1,15 +1,6 @@
 // Reports, as a user would meet them. A " / " separates lines here.
-import bittracker { Depth, Fault, Machine, Report, Warning }
-
-fn start(source: Str) -> Machine {
-  Machine.new(bittracker.assemble(source.replace(" / ", "\n")))
-}
-
-fn report_of(source: Str, suppressions: Str = "", depth: Depth = 3) -> Report {
-  var machine = start(source), report = Report.new(suppressions.replace(" / ", "\n"), depth)
-  expect machine.run(warning => report.add(warning)) == :halted
-  report
-}
+import bittracker { Fault, Report, Warning }
+import ./helpers { report_of, start }
 
 // Each finding's count and first step.
 fn tallies(report: Report) -> List<(Int, Int)> {
