@@ -1,8 +1,5 @@
 import random
-
-fn unset_from(number: u8, unset: u64, bits: u64 = 0) -> Value {
-  Value { word: Word { bits, unset }, blame: :one(:register(number)) }
-}
+import ./sample_values { unset_from }
 
 test "fresh memory is unset garbage, and a store sets just its own bytes" {
   var memory = Memory.new(2, garbage: 0xeeee_eeee_eeee_eeee)
@@ -14,7 +11,7 @@ test "fresh memory is unset garbage, and a store sets just its own bytes" {
 
 test "a page that turns wholly set and mixed again forgets its old origins" {
   var memory = Memory.new(2, garbage: 0)
-  memory.store(8, 8, unset_from(1, 0xff))
+  memory.store(8, 8, unset_from(:register(1), 0xff))
   for at in 0..2 * page_size by 8 { memory.store_known(at, 8, 0) }
   expect memory.mixed_page_count() == 0 and memory.blames.entry_count() == 0
 
@@ -30,7 +27,7 @@ test "whole pages that are copied or filled from one origin need no list of blam
   var memory = Memory.new(8, garbage: 0)
   memory.mark_unset(0, 3 * page_size, :register(1))
   memory.copy_bytes(4 * page_size, 5, 2 * page_size)
-  memory.fill(6 * page_size, page_size, unset_from(2, 0xff))
+  memory.fill(6 * page_size, page_size, unset_from(:register(2), 0xff))
   expect [4, 5, 6].map(page => memory.blames.only_origin(page))
     == [:register(1), :register(1), :register(2)]
 }
@@ -81,7 +78,7 @@ fn random_value(edit rng: random.Rng) -> Value {
   var mixed = Value.known(rng.next())
   for _ in 0..rng.below(3) {
     unset = if rng.chance(0.3) { all_bits } else { rng.next() & rng.next() }
-    mixed = value.apply(:bit_xor, mixed, unset_from(u8(rng.below(3)), unset))
+    mixed = value.apply(:bit_xor, mixed, unset_from(:register(u8(rng.below(3))), unset))
   }
 
   mixed

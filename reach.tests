@@ -1,4 +1,5 @@
 import random { Rng }
+import ./tests/helpers { all_garbage, pick, random_garbage, single_bits }
 
 fn calculation(operation: Operation, a: Word, b: Word) -> Calculation {
   Calculation { operation, a, b, unset: word.apply(operation, a, b).unset }
@@ -16,16 +17,6 @@ fn Calculation.unset_on(self, side: Side) -> u64 {
   if side is :left { @a.unset } else { @b.unset }
 }
 
-fn single_bits(mask: u64) -> List<u64> {
-  List.filled_by(64, place => u64(1) << place).filter(bit => (bit & mask) != 0)
-}
-
-fn submasks(mask: u64) -> List<u64> {
-  var found: List<u64> = [0]
-  for bit in single_bits(mask) { found.append(found.map(each => each | bit)) }
-  found
-}
-
 // Its bits crowd at the bottom or the top, so that those of two words meet.
 fn word_with_few_unset(edit rng: Rng, width: Int, turn: Int) -> Word {
   var unset: u64 = 0
@@ -39,7 +30,7 @@ fn word_with_few_unset(edit rng: Rng, width: Int, turn: Int) -> Word {
 
 test "a few unset bits reach just the bits that they can change" {
   var rng = random.new(each(0..600))
-  (width, turn) = (rng.choice([3, 5, 8, 64]) else 64, rng.choice([0, 0, 59]) else 0)
+  (width, turn) = (pick(edit rng, [3, 5, 8, 64]), pick(edit rng, [0, 0, 59]))
   (a, b) = (word_with_few_unset(edit rng, width, turn), word_with_few_unset(edit rng, width, turn))
   for operation in Operation.all {
     given = calculation(operation, a, b)
@@ -47,8 +38,8 @@ test "a few unset bits reach just the bits that they can change" {
       bits = given.unset_on(side) & rng.next()
       var changed: u64 = 0
       for bit in single_bits(bits) {
-        for left in submasks(a.unset) {
-          for right in submasks(b.unset) { changed |= given.changes(side, bit, [left, right]) }
+        for left in all_garbage(a.unset) {
+          for right in all_garbage(b.unset) { changed |= given.changes(side, bit, [left, right]) }
         }
       }
 
@@ -58,11 +49,8 @@ test "a few unset bits reach just the bits that they can change" {
 }
 
 fn random_field(edit rng: Rng) -> u64 {
-  (all_bits >> (rng.choice([0, 32, 48, 56, 60, 63]) else 0))
-    <<% (rng.choice([0, 0, 1, 8, 30]) else 0)
+  (all_bits >> pick(edit rng, [0, 32, 48, 56, 60, 63])) <<% pick(edit rng, [0, 0, 1, 8, 30])
 }
-
-fn random_garbage(edit rng: Rng) -> u64 { rng.choice([0, all_bits, rng.next(), rng.next()]) else 0 }
 
 test "many unset bits change no bit that they don't reach" {
   var rng = random.new(each(0..1000))

@@ -1,11 +1,9 @@
 import random
+import ./sample_values { unset_from }
+import ./tests/helpers { all_garbage, pick }
 
 const ann: Origin = :register(1)
 const bob: Origin = :register(2)
-
-fn unset_from(origin: Origin, unset: u64, bits: u64 = 0) -> Value {
-  Value { word: Word { bits, unset }, blame: :one(origin) }
-}
 
 fn blamed(value: Value) -> List<(Origin, u64)> {
   value.shares().map(share => (share.origin, share.bits))
@@ -51,7 +49,7 @@ test "only the part of a shift's amount that can move a bit is blamed for it" {
 
 // Has up to three unset bits, each from a different register.
 fn random_value(edit rng: random.Rng, first_register: u8) -> Value {
-  width = rng.choice([4, 8, 64]) else 64
+  width = pick(edit rng, [4, 8, 64])
   var value = Value.known(rng.next() >> (64 - width))
   for n in 0..rng.below(4) {
     bit = u64(1) << rng.below(width)
@@ -61,24 +59,13 @@ fn random_value(edit rng: random.Rng, first_register: u8) -> Value {
   value
 }
 
-// Every submask of the mask.
-fn flips(mask: u64) -> List<u64> {
-  var found: List<u64> = [mask], flip = mask
-  while flip != 0 {
-    flip = (flip - 1) & mask
-    found.push(flip)
-  }
-
-  found
-}
-
 // The result's bits that change, for some garbage, when only the origin's bits are flipped.
 fn swayed_by(origin: Origin, operation: Operation, a: Value, b: Value) -> u64 {
   in_a = a.shares().first_where(share => share.origin == origin)?.bits else 0
   in_b = b.shares().first_where(share => share.origin == origin)?.bits else 0
   var swayed: u64 = 0
-  for a_flip in flips(a.word.unset) {
-    for b_flip in flips(b.word.unset) {
+  for a_flip in all_garbage(a.word.unset) {
+    for b_flip in all_garbage(b.word.unset) {
       (x, y) = (a.word.bits ^ a_flip, b.word.bits ^ b_flip)
       swayed |= compute(operation, x, y) ^ compute(operation, x ^ in_a, y ^ in_b)
     }

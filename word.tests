@@ -1,3 +1,5 @@
+import ./tests/helpers { all_garbage }
+
 expect apply(:bit_and, Word { bits: 0xab, unset: 0xf0 }, Word { bits: 0x0f }) == Word { bits: 0x0b }
 
 test "an uncertain carry runs until a pair of zeros stops it" {
@@ -37,23 +39,13 @@ test "a power of two works as a shift or a mask" (a: Word, power: u8) {
   expect apply(:remainder, a, factor) == apply(:bit_and, a, Word { bits: factor.bits - 1 })
 }
 
-// Every number that the word could have been.
-fn possibilities(word: Word) -> List<u64> {
-  var numbers: List<u64> = [word.bits]
-  for position in 0..64 {
-    bit = u64(1) << position
-    if (word.unset & bit) != 0 { numbers.append(numbers.map(number => number ^ bit)) }
-  }
-
-  numbers
-}
-
 // The bits that some garbage really changes, found by trying all of it.
 fn changeable_bits(operation: Operation, a: Word, b: Word) -> u64 {
   var changed: u64 = 0
-  for x in possibilities(a) {
-    for y in possibilities(b) {
-      changed |= compute(operation, x, y) ^ compute(operation, a.bits, b.bits)
+  for in_a in all_garbage(a.unset) {
+    for in_b in all_garbage(b.unset) {
+      changed |= compute(operation, a.bits ^ in_a, b.bits ^ in_b)
+        ^ compute(operation, a.bits, b.bits)
     }
   }
 

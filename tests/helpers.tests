@@ -1,5 +1,6 @@
 // What the package's tests share. In a program or in suppressions, a " / " separates lines.
 import bittracker { Depth, Machine, Options, Report, Warning }
+import random { Rng }
 
 pub fn start(source: Str, options: Options = Options {}) -> Machine {
   Machine.new(bittracker.assemble(source.replace(" / ", "\n")), options)
@@ -41,4 +42,28 @@ pub fn only_warning(source: Str) -> Warning {
   found = warnings_of(source)
   [warning] = found else panic("there were {found.size} warnings")
   warning
+}
+
+pub fn pick<T: Owned + Copy>(edit rng: Rng, choices: [T]) -> T {
+  rng.choice(choices) else panic("there are choices")
+}
+
+// Choices for `pick`, where a list of them would be long.
+pub fn words_in(text: Str) -> List<Text> { text.words().map(word => copy word) }
+
+// Half of it is at the extremes, where carries run furthest.
+pub fn random_garbage(edit rng: Rng) -> u64 {
+  pick(edit rng, [0, u64.max_value(), rng.next(), rng.next()])
+}
+
+pub fn single_bits(mask: u64) -> List<u64> {
+  List.filled_by(64, place => u64(1) << place).filter(bit => (bit & mask) != 0)
+}
+
+// All the garbage that these unset bits could hold. trials.stet lists it in its own way, and tests
+// of that mustn't share its mistakes.
+pub fn all_garbage(unset: u64) -> List<u64> {
+  var found: List<u64> = [0]
+  for bit in single_bits(unset) { found.append(found.map(each => each | bit)) }
+  found
 }

@@ -2,7 +2,7 @@
 // unset byte. A warning has to name exactly the labels of the bytes that were used.
 import bittracker { Machine, Offsets, Options, Region, Run, Site, Source, Warning }
 import random { Rng }
-import ./helpers { start }
+import ./helpers { pick, start }
 
 const page = 4096
 const stack_top = 4 * page
@@ -67,13 +67,9 @@ fn Step.written_at(self, line: Int) -> Text {
   }
 }
 
-fn one_of(edit rng: Rng, numbers: [Int]) -> Int {
-  rng.choice(numbers) else panic("there's a choice")
-}
-
 // The start of a range, which is often at or near the edge of a page.
 fn random_start(edit rng: Rng, size: Int) -> Int {
-  (page * rng.below(8) + one_of(edit rng, [0, 0, 0, 0, 3, 8, -5, -16, 2000])).clamp(
+  (page * rng.below(8) + pick(edit rng, [0, 0, 0, 0, 3, 8, -5, -16, 2000])).clamp(
     0,
     memory_size - size,
   )
@@ -84,7 +80,7 @@ fn random_steps(edit rng: Rng) -> List<Step> {
   for block in 4..7 { steps.push(:allocate(block, page)) }
   while steps.size < 300 {
     (to, from, width) = (rng.below(3), rng.below(4), 1 << rng.below(4))
-    size = one_of(edit rng, [0, 1, 9, 24, page, page, 2 * page + 5])
+    size = pick(edit rng, [0, 1, 9, 24, page, page, 2 * page + 5])
     (at, other) = (random_start(edit rng, max(size, 8)), random_start(edit rng, size))
     match rng.below(18) {
       0 => steps.push(:move(to, from))

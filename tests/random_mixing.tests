@@ -3,19 +3,15 @@
 // each.
 import bittracker { Report, Warning }
 import random { Rng }
-import ./helpers { start_beside_plain }
+import ./helpers { pick, random_garbage, start_beside_plain, words_in }
 import ./plain { Plain }
 
 const block_count = 4
 const heap_start: u64 = 8192
 
-fn pick(edit rng: Rng, choices: Str) -> Text {
-  rng.choice(choices.split('|').list()) else panic("there are choices")
-}
-
 fn random_mask(edit rng: Rng) -> Int {
-  width = rng.choice([1, 2, 4, 8, 8, 32, 64]) else 64
-  Int.wrap((u64.max_value() >> (64 - width)) <<% (rng.choice([0, 0, 1, 4, 8, 16, 56]) else 0))
+  width = pick(edit rng, [1, 2, 4, 8, 8, 32, 64])
+  Int.wrap((u64.max_value() >> (64 - width)) <<% pick(edit rng, [0, 0, 1, 4, 8, 16, 56]))
 }
 
 // Instruction n makes block n, and some of that block's garbage goes in register n.
@@ -30,15 +26,16 @@ fn opening(edit rng: Rng) -> List<Text> {
 }
 
 fn any_step(edit rng: Rng) -> Text {
-  values = "r0|r1|r2|r3|r0|r1|r2|r3|r0|r1|r2|r3|0|1|3|8|10|256|-1"
+  mnemonics = words_in("and or xor add sub mul div rem shl shr sar eq lt ltu cmov cmov")
+  values = words_in("r0 r1 r2 r3 r0 r1 r2 r3 r0 r1 r2 r3 0 1 3 8 10 256 -1")
   (to, x, y) = ("r{rng.below(4)}", pick(edit rng, values), pick(edit rng, values))
-  (at, width) = (4090 + rng.below(8), pick(edit rng, "1|2|4|8"))
+  (at, width) = (4090 + rng.below(8), pick(edit rng, [1, 2, 4, 8]))
   match rng.below(12) {
     0 => "load{width} {to}, [{at}+0]"
     1 => "store{width} [{at}+0], {x}"
     2 => "copy {at}, {4090 + rng.below(8)}, {width}"
     3 => "fill {at}, {x}, {width}"
-    else => "{pick(edit rng, "and|or|xor|add|sub|mul|div|rem|shl|shr|sar|eq|lt|ltu|cmov|cmov")} {to}, {x}, {y}"
+    else => "{pick(edit rng, mnemonics)} {to}, {x}, {y}"
   }
 }
 
@@ -46,10 +43,10 @@ fn any_step(edit rng: Rng) -> Text {
 fn moving_steps(edit rng: Rng) -> List<Text> {
   to = rng.below(4)
   from = (to + 1 + rng.below(3)) % 4
-  (at, width) = (4090 + rng.below(8), pick(edit rng, "1|2|4|8"))
+  (at, width) = (4090 + rng.below(8), pick(edit rng, [1, 2, 4, 8]))
   match rng.below(8) {
-    0 => ["{pick(edit rng, "and|or")} r{to}, r{to}, {~random_mask(edit rng)}"]
-    1 => ["{pick(edit rng, "shl|shr")} r{to}, r{to}, {rng.below(12)}"]
+    0 => ["{pick(edit rng, ["and", "or"])} r{to}, r{to}, {~random_mask(edit rng)}"]
+    1 => ["{pick(edit rng, ["shl", "shr"])} r{to}, r{to}, {rng.below(12)}"]
     2 => ["store8 [{at}+0], r{to}", "store1 [{at}+1], 7", "load{width} r{to}, [{at}+0]"]
     else => ["xor r{to}, r{to}, r{from}", "mov r{from}, 0"]
   }
@@ -76,10 +73,6 @@ fn outcome(lines: [Text], garbage: [u64]) -> (List<u8>, Int, List<u64>) {
   }
 
   (plain.output, plain.next, plain.written.keys())
-}
-
-fn random_garbage(edit rng: Rng) -> u64 {
-  rng.choice([0, u64.max_value(), rng.next(), rng.next(), rng.next()]) else 0
 }
 
 fn blocks_that_matter(edit rng: Rng, lines: [Text]) -> Set<Int> {

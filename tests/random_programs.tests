@@ -1,40 +1,36 @@
 // Runs random programs on the package's machine and on a plain one, an instruction at a time.
 import bittracker { Fault, Machine, Site, Word }
 import random { Rng }
-import ./helpers { start_beside_plain }
+import ./helpers { pick, start_beside_plain, words_in }
 import ./plain { Plain, memory_size }
-
-fn pick(edit rng: Rng, choices: Str) -> Text {
-  rng.choice(choices.words().list()) else panic("there are choices")
-}
 
 fn random_value(edit rng: Rng) -> Text {
   if rng.chance(0.1) { return "{Int.wrap(rng.next())}" }
-  pick(edit rng, "r0 r1 r2 r3 r0 r1 r2 r3 0 1 3 8 15 56 240 -1 -256")
+  pick(edit rng, words_in("r0 r1 r2 r3 r0 r1 r2 r3 0 1 3 8 15 56 240 -1 -256"))
 }
 
 // r4 holds a block, and r5 a small number that may be unset. 4088 is near the edge of a page.
-fn random_base(edit rng: Rng) -> Text { pick(edit rng, "r4 r4 sp sp 4088 4088 r5") }
-fn random_size(edit rng: Rng) -> Text { pick(edit rng, "0 1 3 8 9 20 r5") }
+fn random_base(edit rng: Rng) -> Text { pick(edit rng, words_in("r4 r4 sp sp 4088 4088 r5")) }
+fn random_size(edit rng: Rng) -> Text { pick(edit rng, words_in("0 1 3 8 9 20 r5")) }
 
 fn random_instruction(edit rng: Rng, at: Int, count: Int) -> Text {
   to = "r{rng.below(4)}"
   (x, y) = (random_value(edit rng), random_value(edit rng))
   (base, size) = (random_base(edit rng), random_size(edit rng))
-  width = pick(edit rng, "1 2 4 8")
+  width = pick(edit rng, [1, 2, 4, 8])
   label = "L{if rng.chance(0.1) { rng.below(count) } else { min(count, at + 1 + rng.below(4)) }}"
+  operations = words_in("and and or xor add sub mul div rem shl shr sar eq lt ltu")
   match rng.below(44) {
-    0..=13 =>
-      "{pick(edit rng, "and and or xor add sub mul div rem shl shr sar eq lt ltu")} {to}, {x}, {y}"
+    0..=13 => "{pick(edit rng, operations)} {to}, {x}, {y}"
     14 => "mov {to}, {x}"
     15..=19 => "load{width} {to}, [{base}+{size}]"
     20..=24 => "store{width} [{base}+{size}], {x}"
-    25..=27 => "{pick(edit rng, "beq bne blt bge bltu bgeu")} {x}, {y}, {label}"
+    25..=27 => "{pick(edit rng, words_in("beq bne blt bge bltu bgeu"))} {x}, {y}, {label}"
     28 | 29 => "and r5, {x}, 15"
     30 => "copy {base}, {random_base(edit rng)}, {size}"
     31 => "fill {base}, {x}, {size}"
     32 => "write {base}, {size}"
-    33 | 34 => "{pick(edit rng, "out print")} {x}"
+    33 | 34 => "{pick(edit rng, ["out", "print"])} {x}"
     35 => "enter {size}"
     36 => "alloc r4, {size}"
     37 => "call {label}"

@@ -2,13 +2,9 @@
 // out slowly from a list of all their warnings.
 import bittracker { Depth, Finding, Options, Report, Site, Source, Warning }
 import random { Rng }
-import ./helpers { start }
+import ./helpers { pick, start }
 
 const routines: List<Text> = ["a", "b", "c", "d"]
-
-fn pick(edit rng: Rng, choices: [Text]) -> Text {
-  rng.choice(choices) else panic("there are choices")
-}
 
 // r9 limits how deep the calls go. Frames and blocks leave their bytes at the start of memory.
 fn random_program(edit rng: Rng) -> Text {
