@@ -2,13 +2,7 @@
 # Runs the built demo: what it prints and how it exits, on small programs and on large ones.
 set -eu
 
-work=$(mktemp -d)
-trap 'rm -rf "$work"' EXIT
-stet build demo/main.stet -o "$work/demo" --quiet
-cd "$work"
-
-# A " / " separates lines.
-save() { printf '%s\n' "$2" | sed 's| / |\n|g' > "$1"; }
+. test/setup.sh
 
 # Takes the exit code and the arguments, and reads what standard error should hold. The file `input`
 # is piped to the demo.

@@ -2,13 +2,8 @@
 # Interrupts the built demo in programs that would run almost for ever.
 set -eu
 
-work=$(mktemp -d)
-trap 'rm -rf "$work"' EXIT
-stet build demo/main.stet -o "$work/demo" --quiet
-cd "$work"
+. test/setup.sh
 
-# A " / " separates lines.
-save() { printf '%s\n' "$2" | sed 's| / |\n|g' > "$1"; }
 fail() { echo "$1"; cat errors; exit 1; }
 
 # Takes a signal, a file and maybe a pipe to read, and sends the signal after a second.

@@ -4,13 +4,7 @@ set -eu
 
 [ -x /usr/bin/time ] || { echo "GNU time isn't installed" > "$SKIP_FILE"; exit 0; }
 
-work=$(mktemp -d)
-trap 'rm -rf "$work"' EXIT
-stet build demo/main.stet -o "$work/demo" --quiet
-cd "$work"
-
-# A " / " separates lines.
-save() { printf '%s\n' "$2" | sed 's| / |\n|g' > "$1"; }
+. test/setup.sh
 
 # Runs a command, and prints its peak in kilobytes.
 peak() {
