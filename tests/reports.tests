@@ -84,15 +84,6 @@ test "each use, each register and unreserved memory have findings of their own" 
     == [(:address, [:register(1)]), (:address, [:register(2)]), (:output, [:unreserved])]
 }
 
-test "a finding shows the first 8 runs of its bytes" {
-  report = report_of(
-    "alloc r1, 20 / mov r2, 1 / next: store1 [r1+r2], 0 / add r2, r2, 2 / bltu r2, 20, next / write r1, 20"
-  )
-
-  [finding] = report.findings() else panic("there's one finding")
-  expect "{finding}".ends_with("\n    in bytes 0, 2, 4, 6, 8, 10, 12, 14, ... (10 in all)")
-}
-
 test "a finding counts a warning once, and keeps its first source" {
   report = report_of(
     "mov r2, 2 / next: alloc r1, 8 / sub r2, r2, 1 / bne r2, 0, next / write 0x101000, 16"

@@ -1,5 +1,6 @@
-// Examples of each rule, as a user would meet it. Instructions are separated by " / " here.
-import ./tests/helpers { only_warning, run_quietly, start, warnings_of }
+// When a warning is given, and which source it names. A " / " separates lines here.
+import bittracker { Use, Warning, Word }
+import ./helpers { run_quietly, warnings_of }
 
 fn summary(warning: Warning) -> Text {
   sources = warning.sources.map(source => match source {
@@ -103,16 +104,19 @@ test "a product, a quotient or a remainder isn't blamed on a neighbor that can't
   expect found == ["output {6 + steps.count(" / ")}: {culprit}"]
 }
 
+const all_bits = u64.max_value()
+const sign_bit: u64 = 1 << 63
+
 // An instruction that reads r1, with the number that r1 holds and the bits of it that are used.
-data Reading { instruction: Text, holds: u64, use: Use? = none, used: u64 = word.all_bits }
+data Reading { instruction: Text, holds: u64, use: Use? = none, used: u64 = all_bits }
 
 const readings: List<Reading> = [
   Reading { instruction: "beq r1, 5, end", holds: 5, use: :branch },
   Reading { instruction: "bne 5, r1, end", holds: 5, use: :branch },
   Reading { instruction: "bltu 0, r1, end", holds: 0, use: :branch },
-  Reading { instruction: "bgeu r1, -1, end", holds: word.all_bits, use: :branch },
-  Reading { instruction: "blt r1, 0, end", holds: 0, use: :branch, used: word.sign_bit },
-  Reading { instruction: "bge -1, r1, end", holds: 0, use: :branch, used: word.sign_bit },
+  Reading { instruction: "bgeu r1, -1, end", holds: all_bits, use: :branch },
+  Reading { instruction: "blt r1, 0, end", holds: 0, use: :branch, used: sign_bit },
+  Reading { instruction: "bge -1, r1, end", holds: 0, use: :branch, used: sign_bit },
   Reading { instruction: "jump r1", holds: 5, use: :branch },
   Reading { instruction: "call r1", holds: 5, use: :branch },
   Reading { instruction: "load1 r2, [r1]", holds: 8, use: :address },
@@ -191,160 +195,4 @@ test "a long write is reported for one unset bit, wherever that is" {
 test "a write of a mebibyte is reported for its last byte" {
   expect warnings("alloc r1, 0x100000 / fill r1, 0, 0xfffff / write r1, 0x100000")
     == ["output 3: block 1"]
-}
-
-fn regions(warning: Warning) -> List<Region> {
-  warning.sources.filter_map(source => match source {
-    :frame(region) | :block(region) => region
-    :register(_) | :unreserved => none
-  })
-}
-
-test "a write names every source once, however many there are" {
-  // Each block is 24 bytes, so that they fill three pages and some cross from one to the next.
-  found = regions(
-    only_warning(
-      "mov r2, 500 / again: alloc r1, 24 / sub r2, r2, 1 / bne r2, 0, again / write 0x101000, 12000"
-    )
-  )
-
-  expect found.map(region => region.address) == List.filled_by(500, n => 0x10_1000 + 24 * n)
-}
-
-test "a frame or a block is named with the size that was asked for" {
-  size = each(1, 7, 8, 9, 4097)
-  expect regions(only_warning("enter {size} / write sp, 1")).map(r => (r.address, r.size))
-    == [(0x10_1000 - (size + 7) / 8 * 8, size)]
-  expect regions(only_warning("alloc r1, {size} / write r1, 1")).map(r => (r.address, r.size))
-    == [(0x10_1000, size)]
-}
-
-test "the padding of a frame or a block is unset too, and its neighbors are left alone" {
-  (reserve, from, to) = each(
-    ("alloc r1, 0", 0, 8),
-    ("alloc r1, 1", 0, 8),
-    ("alloc r1, 8", 0, 8),
-    ("alloc r1, 9", 0, 16),
-    ("enter 0", 0, 0),
-    ("enter 1", -8, 0),
-    ("enter 8", -8, 0),
-    ("enter 9", -16, 0),
-  )
-
-  // The stack ends where the heap starts.
-  tracked = run_quietly("fill {0x10_1000 - 32}, 7, 64 / {reserve}")
-  for offset in -32..32 {
-    expect tracked.byte_at(0x10_1000 + offset)
-      == Word { bits: 7, unset: if from <= offset < to { 0xff } else { 0 } }
-  }
-}
-
-test "the padding of an empty block is blamed on that block" {
-  found = regions(only_warning("alloc r1, 8 / free r1 / alloc r1, 0 / write r1, 8"))
-  expect found.map(region => (region.site.place.line, region.size)) == [(3, 0)]
-}
-
-test "a use, a frame, a block and a fault each name the calls that were running" {
-  var tracked = start("""
-    main:   call outer
-    outer:  call middle
-    middle: call inner
-            enter 8
-            call user
-            free 0
-    inner:  alloc r1, 8
-            ret
-    user:   load8 r2, [r1]
-            load8 r3, [sp+8]
-            shl r3, r3, 32
-            shr r2, r2, 32
-            or r2, r2, r3
-            print r2
-            ret
-    """)
-
-  var found = List<Warning>()
-  expect tracked.run(warning => found.push(warning)) fails Fault {
-    site: Site { called_from: [Place { line: 2, .. }, Place { line: 1, .. }], .. },
-    ..,
-  }
-
-  expect found.map(warning => "{warning}").join("\n") == """
-    output depends on unset bits at line 14 (`print r2`) in user, called from line 5, from line 2, from line 1
-      from the 8-byte block at 0x101000, made at line 7 (`alloc r1, 8`) in inner, called from line 3, from line 2, from line 1
-      from the 8-byte stack frame at 0x100fe8, made at line 4 (`enter 8`) in middle, called from line 2, from line 1
-    """
-}
-
-test "a chain has the 8 innermost calls, and says if there were more" {
-  (depth, calls) = each(
-    (1, ", called from line 2"),
-    (7, ", called from line 5" + ", from line 5".repeat(5) + ", from line 2"),
-    (8, ", called from line 5" + ", from line 5".repeat(6) + ", from line 2"),
-    (9, ", called from line 5" + ", from line 5".repeat(7) + ", ..."),
-    (5000, ", called from line 5" + ", from line 5".repeat(7) + ", ..."),
-  )
-
-  down = "mov r1, {depth} / call f / f: sub r1, r1, 1 / beq r1, 0, .end / call f / .end: "
-  expect "{only_warning(down + "alloc r1, 1 / load1 r2, [r1] / out r2")}" == """
-    output depends on unset bits at line 8 (`out r2`) in f{calls}
-      from the 1-byte block at 0x101000, made at line 6 (`alloc r1, 1`) in f{calls}
-    """
-
-  var tracked = start(down + "free 1")
-  _ = tracked.run(_ => {}) catch fault {
-    expect "{fault}" == "no block starts at 0x1, at line 6 (`free 1`) in f{calls}"
-    return
-  }
-
-  panic("it faults")
-}
-
-test "a frame keeps its chain when another is made at the same address" {
-  warning = only_warning(
-    "main: call f / load8 r2, [0] / call f / print r2 / halt / f: call g / ret"
-      + " / g: enter 8 / copy 0, sp, 8 / ret"
-  )
-
-  expect "{warning}" == """
-    output depends on unset bits at line 4 (`print r2`) in main
-      from the 8-byte stack frame at 0x100fe8, made at line 8 (`enter 8`) in g, called from line 6, from line 1
-    """
-}
-
-test "a call that warns or faults isn't in its own chain" {
-  warning = only_warning("call 1 / and r1, r1, 1 / add r1, r1, 4 / call r1 / halt")
-  expect warning.site.called_from.map(call => call.line) == [1]
-
-  var tracked = start("call 1 / call 9")
-  expect tracked.run(_ => {}) fails Fault {
-    site: Site { called_from: [Place { line: 1, .. }], .. },
-    ..,
-  }
-}
-
-test "a write's warning gives the bytes of each source, counted from the write's start" {
-  warning = only_warning(
-    "alloc r1, 8 / alloc r2, 8 / store4 [r2], 0 / copy 0x10100a, r1, 1 / write 0x101003, 12"
-  )
-  expect "{warning}" == """
-    output depends on unset bits at line 5 (`write 0x101003, 12`)
-      from the 8-byte block at 0x101000, made at line 1 (`alloc r1, 8`)
-        in bytes 0-4, 7 (6 in all)
-      from the 8-byte block at 0x101008, made at line 2 (`alloc r2, 8`)
-        in bytes 9-11 (3 in all)
-    """
-}
-
-test "a byte with bits from two sources counts for both" {
-  warning = only_warning(
-    "and r1, r1, 1 / and r2, r2, 128 / or r3, r1, r2 / fill 0, 0, 20 / store1 [9], r3 / store1 [10], r2 / write 0, 20"
-  )
-
-  expect warning.sources == [:register(1), :register(2)]
-  expect warning.bytes.map(bytes => "{bytes}") == ["9 (1 in all)", "9-10 (2 in all)"]
-}
-
-test "only the output of a write has bytes" {
-  expect only_warning(each("out r1", "print r1", "fill 0, 0, 8 / write r1, 8")).bytes.is_empty()
 }

@@ -1,5 +1,6 @@
-// Instructions are separated by " / " here.
-import ./tests/helpers { output_of, start }
+// Running a program: what it computes, its faults and its pauses. A " / " separates lines here.
+import bittracker { Fault, Options, Problem, Source, Use, Word }
+import ./helpers { output_of, start }
 
 expect output_of("") == ""
 expect output_of("in r1 / out r1 / in r1 / print r1", Options { input: ['a'] }) == "a-1\n"
@@ -80,7 +81,7 @@ test "the largest machine works up to its last byte, and shares its shadow pages
     "alloc r1, 0xc0000000 / store1 [0xffffffff], 1 / write 0xfffffffe, 2",
     Options { stack_size: (1 << 30) - 4096, heap_size: 3 << 30 },
   )
-  var sources = List<report.Source>()
+  var sources = List<Source>()
   expect machine.run(warning => sources.extend(warning.sources)) == :halted
   expect sources is [:block(region)] and region.address == 1 << 30 and region.size == 3 << 30
   expect machine.mixed_page_count() == 1
