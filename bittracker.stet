@@ -10,7 +10,7 @@ import ./findings
 import ./machine
 import ./offsets
 import ./program
-import ./report
+import ./messages
 import ./suppression
 import ./word
 
@@ -27,15 +27,15 @@ pub type Register = machine.Register
 pub type Status = machine.Status
 pub type Word = word.Word
 
-pub type Warning = report.Warning
-pub type Use = report.Use
-pub type Site = report.Site
-pub type Source = report.Source
-pub type Region = report.Region
+pub type Warning = messages.Warning
+pub type Use = messages.Use
+pub type Site = messages.Site
+pub type Source = messages.Source
+pub type Region = messages.Region
 pub type Offsets = offsets.Offsets
 pub type Run = offsets.Run
-pub type Fault = report.Fault
-pub type Problem = report.Problem
+pub type Fault = messages.Fault
+pub type Problem = messages.Problem
 
 pub type Report = findings.Report
 pub type Finding = findings.Finding

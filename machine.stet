@@ -7,7 +7,7 @@ import ./instruction { Instruction, first_constant, register_count, stack_pointe
 import ./memory { Memory, Width, page_size }
 import ./offsets { Offsets }
 import ./program { Program }
-import ./report { Fault, Problem, Site, Use, Warning }
+import ./messages { Fault, Problem, Site, Use, Warning }
 import ./value { Blame, Origin, Reservation, Value }
 import ./word { Operation, Word }
 
@@ -328,9 +328,9 @@ fn Machine.warn(
     use,
     step: @steps,
     site: @site(),
-    sources: origins.map(origin => report.source_of(@program, origin)),
+    sources: origins.map(origin => messages.source_of(@program, origin)),
     bytes,
-    suspects: suspects.map(origin => report.source_of(@program, origin)),
+    suspects: suspects.map(origin => messages.source_of(@program, origin)),
     suspect_bytes,
   })
 }
@@ -338,7 +338,7 @@ fn Machine.warn(
 fn Machine.site(self) -> Site {
   claim @is_at(result)
 
-  report.site_of(@program, @next - 1, @running_calls())
+  messages.site_of(@program, @next - 1, @running_calls())
 }
 
 inline fn Machine.running_calls(self) -> Chain {

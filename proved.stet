@@ -2,7 +2,7 @@
 import ./machine { Machine, Options, Status }
 import ./program { Program }
 import ./reach { Calculation, Change }
-import ./report { Use }
+import ./messages { Use }
 import ./word { Operation, Word, apply, compute, could_be }
 
 // No bug comes and goes unreported: if a run gives no warning, then with any other garbage it takes

@@ -1,5 +1,5 @@
 // Rules that hide known sources of warnings from a report.
-import ./report { Site, Source, Use, Warning }
+import ./messages { Site, Source, Use, Warning }
 
 // A field that's none was written as `*`.
 pub data Suppression { line: Int, use: Use?, used_in: Text?, made_in: Text? }
