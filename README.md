@@ -131,7 +131,7 @@ Of a whole run (proved.stet, machine.stet and meaning.stet):
   innermost calls, and whether there are more. That this record reaches you unchanged, and that a
   warning has the right `step`, is only tested.
 
-Of a report (findings.stet and suppression.stet):
+Of a report (report.stet and suppression.stet):
 - Each source that a warning names is counted in the finding for its use, instruction, maker and
   innermost calls, unless a suppression matches that very source.
 - If a suppression matches one of a warning's suspects, the same goes for every suspect.

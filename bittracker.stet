@@ -6,11 +6,11 @@
 
 pub module
 
-import ./findings
 import ./machine
+import ./messages
 import ./offsets
 import ./program
-import ./messages
+import ./report
 import ./suppression
 import ./word
 
@@ -37,9 +37,9 @@ pub type Run = offsets.Run
 pub type Fault = messages.Fault
 pub type Problem = messages.Problem
 
-pub type Report = findings.Report
-pub type Finding = findings.Finding
-pub type Depth = findings.Depth
+pub type Report = report.Report
+pub type Finding = report.Finding
+pub type Depth = report.Depth
 pub type SuppressionError = suppression.SuppressionError
 pub type SuppressionMistake = suppression.SuppressionMistake
 

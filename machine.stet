@@ -5,9 +5,9 @@ import ./allocator { Allocator }
 import ./chain { Chain, max_calls }
 import ./instruction { Instruction, first_constant, register_count, stack_pointer }
 import ./memory { Memory, Width, page_size }
+import ./messages { Fault, Problem, Site, Use, Warning }
 import ./offsets { Offsets }
 import ./program { Program }
-import ./messages { Fault, Problem, Site, Use, Warning }
 import ./value { Blame, Origin, Reservation, Value }
 import ./word { Operation, Word }
 

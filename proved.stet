@@ -1,8 +1,8 @@
 // Laws of a whole run, and of the shadow rules. This file is only here for its proofs.
 import ./machine { Machine, Options, Status }
+import ./messages { Use }
 import ./program { Program }
 import ./reach { Calculation, Change }
-import ./messages { Use }
 import ./word { Operation, Word, apply, compute, could_be }
 
 // No bug comes and goes unreported: if a run gives no warning, then with any other garbage it takes

@@ -1,6 +1,6 @@
 // Collects a machine's warnings into a report, with one finding for each bug.
-import ./offsets { Offsets }
 import ./messages { Site, Source, Use, Warning }
+import ./offsets { Offsets }
 import ./suppression { Suppression, SuppressionError }
 
 // How many of the innermost calls have to agree for two sources to share a finding.
