@@ -50,13 +50,13 @@ pub fn Allocator.free(edit self, address: Size) -> Bool {
 
 // These two are for claims, which can't call a method that edits. Each gives the allocator that the
 // call leaves, and its result.
-pub fn Allocator.after_allocating(self, size: Size) -> (Allocator, Size?)? {
+pub fn Allocator.after_allocating(self, size: Size) -> (Allocator, Size?) {
   var after = copy self
   address = after.allocate(size)
   (after, address)
 }
 
-pub fn Allocator.after_freeing(self, address: Size) -> (Allocator, Bool)? {
+pub fn Allocator.after_freeing(self, address: Size) -> (Allocator, Bool) {
   var after = copy self
   is_freed = after.free(address)
   (after, is_freed)

@@ -299,13 +299,13 @@ spec fn Choice.outcome(self) -> Word {
 // Where a block goes is up to the allocator, which is only asked about sizes and addresses.
 spec fn State.allocation(self, size: u64) -> (Allocator, Size)? {
   if size > @memory.size { return none }
-  (heap, address) = try @heap.after_allocating(Int(size))
+  (heap, address) = @heap.after_allocating(Int(size))
   (heap, try address)
 }
 
 spec fn State.freeing(self, address: u64) -> Allocator? {
   if address >= @memory.size { return none }
-  (heap, is_freed) = try @heap.after_freeing(Int(address))
+  (heap, is_freed) = @heap.after_freeing(Int(address))
   if is_freed { heap } else { none }
 }
 
@@ -336,6 +336,7 @@ spec fn Machine.has_warned(self, before: Machine, uses: [Use]) -> Bool {
   }
 }
 
+// This and `is_under` say 8, as README.md does, so that a change to `max_calls` fails their proofs.
 spec fn Machine.is_at(self, site: Site) -> Bool {
   @program.place_of(@next - 1) == site.place
     and site.called_from.size == min(@calls.size, 8)

@@ -1,5 +1,5 @@
 // What the machine tells its user: warnings about unset bits, and faults that stop a program.
-import ./chain { Chain }
+import ./chain { Chain, max_calls }
 import ./offsets { Offsets }
 import ./program { Place, Program }
 import ./value { Origin, Reservation }
@@ -107,7 +107,7 @@ pub fn site_of(program: Program, instruction: Int, calls: Chain) -> Site {
   claim result.has_more_calls == calls.has_more
 
   // It has each of the chain's calls, up to the first zero.
-  claim result.called_from.size <= 8
+  claim result.called_from.size <= max_calls
     and calls.returns.get(result.called_from.size) is none | some(0)
   claim every n, place in result.called_from {
     program.place_of(calls.returns[n] - 1) == place.value

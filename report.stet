@@ -1,10 +1,11 @@
 // Collects a machine's warnings into a report, with one finding for each bug.
+import ./chain { max_calls }
 import ./messages { Site, Source, Use, Warning }
 import ./offsets { Offsets }
 import ./suppression { Suppression, SuppressionError }
 
 // How many of the innermost calls have to agree for two sources to share a finding.
-pub type Depth = Int where 0 <= it <= 8
+pub type Depth = Int where 0 <= it <= max_calls
 
 // `count` is how many warnings had a source that belongs here. `first` is the first of them, with
 // only its first such source.
