@@ -1,4 +1,4 @@
-import ./value { Mixture, Share }
+import ./value { Breakdown, Share }
 
 type Edge = Int where 0 <= it < 9
 type Kind = Int where 0 <= it < 4
@@ -15,7 +15,7 @@ fn blame_of(kind: Kind) -> Blame {
     Share { bits: 1, origin: :unreserved },
     Share { bits: 2, origin: :register(u8(kind)) },
   ]
-  :several(Frozen.of(Mixture { shares }))
+  :several(Frozen.of(Breakdown { shares }))
 }
 
 test "a page keeps each word's blame, and takes space only where that changes" (fills: List<Fill>) {

@@ -307,7 +307,7 @@ fn Machine.use(edit self, use: Use, used: Value) -> u64 {
   if used.blame is :one(origin) {
     @warn(use, [origin], [])
   } else {
-    suspects = if used.is_mixed() { used.suspects().map(share => share.origin) } else { [] }
+    suspects = if used.has_suspects() { used.suspects().map(share => share.origin) } else { [] }
     @warn(use, used.shares().map(share => share.origin), suspects)
   }
 
@@ -475,7 +475,7 @@ fn Machine.origins_in(self, slots: [u32]) -> (List<Origin>, List<Origin>) {
     for share in @get(slot).shares() { _ = origins.push_unique(share.origin) }
   }
 
-  if not slots.any(slot => @get(slot).is_mixed()) { return (origins, []) }
+  if not slots.any(slot => @get(slot).has_suspects()) { return (origins, []) }
 
   var suspects = Set.of(origins)
   for slot in slots {
@@ -493,7 +493,7 @@ fn Machine.write(edit self, address: Size, size: Size) {
   claim @has_warned(old self, if @memory.has_unset(address, size) { [:output] } else { [] })
   claim @output == old @output + @memory.contents_of(address, size)
 
-  var bytes = Map<Origin, Offsets>(), has_unset = false, is_mixed = false, done = 0
+  var bytes = Map<Origin, Offsets>(), has_unset = false, has_suspects = false, done = 0
   while done < size {
     invariant has_unset == @memory.has_unset(address, done)
 
@@ -503,7 +503,7 @@ fn Machine.write(edit self, address: Size, size: Size) {
     if written.unset != 0 {
       has_unset = true
       blamed = @memory.load(at, width)
-      if blamed.is_mixed() { is_mixed = true }
+      if blamed.has_suspects() { has_suspects = true }
       blamed.each_share((origin, bits) => add_bytes(edit bytes, origin, bits, done))
     }
 
@@ -512,7 +512,7 @@ fn Machine.write(edit self, address: Size, size: Size) {
   }
 
   if has_unset {
-    suspects = if is_mixed { @suspect_bytes(address, size, bytes.keys()) } else { Map() }
+    suspects = if has_suspects { @suspect_bytes(address, size, bytes.keys()) } else { Map() }
     @warn(:output, bytes.keys(), suspects.keys(), bytes.values(), suspects.values())
   }
 }

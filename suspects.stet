@@ -4,43 +4,43 @@
 // A list of suspects is in order of maker. Origins with one maker never share a bit, since a report
 // can't tell them apart: the one that has a bit stands for all of them that reach it.
 import ./instruction { register_count }
-import ./value { Origin, Share }
+import ./value { Origin, Suspect }
 
-// Puts any shares in that form.
-pub fn of(shares: [Share]) -> List<Share> {
-  var all = List<Share>()
-  all.reserve(shares.size)
-  for share in shares { add(edit all, share) }
+// Puts any suspects in that form.
+pub fn of(given: [Suspect]) -> List<Suspect> {
+  var all = List<Suspect>()
+  all.reserve(given.size)
+  for suspect in given { add(edit all, suspect) }
   all
 }
 
 // The suspects of both lists. The longer one is often a running total's, and needs no change.
-pub fn merged(take one: List<Share>, take other: List<Share>) -> List<Share> {
+pub fn merged(take one: List<Suspect>, take other: List<Suspect>) -> List<Suspect> {
   if one.size < other.size { swap(edit one, edit other) }
-  for share in other { add(edit one, share) }
+  for suspect in other { add(edit one, suspect) }
   one
 }
 
-pub fn add(edit all: List<Share>, share: Share) {
-  end = if all.last() is some(last) and is_before(share.origin, last.origin) {
-    all.partition_point(each => not is_before(share.origin, each.origin))
+pub fn add(edit all: List<Suspect>, suspect: Suspect) {
+  end = if all.last() is some(last) and is_before(suspect.origin, last.origin) {
+    all.partition_point(each => not is_before(suspect.origin, each.origin))
   } else {
     all.size
   }
 
-  var bits = share.bits, own: Int? = none
+  var bits = suspect.bits, own: Int? = none
   for at in reverse 0..end {
-    if bits == 0 or is_before(all[at].origin, share.origin) { break }
+    if bits == 0 or is_before(all[at].origin, suspect.origin) { break }
     bits &= ~all[at].bits
-    if all[at].origin == share.origin { own = at }
+    if all[at].origin == suspect.origin { own = at }
   }
 
   if bits == 0 { return }
-  if own is some(at) { all[at].bits |= bits } else { all.insert(end, Share { ..share, bits }) }
+  if own is some(at) { all[at].bits |= bits } else { all.insert(end, Suspect { ..suspect, bits }) }
 }
 
 // Whether some bit has more than one.
-pub fn overlap(suspects: [Share]) -> Bool {
+pub fn overlap(suspects: [Suspect]) -> Bool {
   var seen: u64 = 0
   for suspect in suspects {
     if (seen & suspect.bits) != 0 { return true }

@@ -11,13 +11,18 @@ pub data Reservation { instruction: u32, chain: Chain, address: u32, size: u32 }
 
 pub type Origin = register(u8) | unreserved | frame(Reservation) | block(Reservation)
 
+// The unset bits that a warning would name an origin for. No two shares of a word overlap.
 pub data Share { bits: u64, origin: Origin }
 
-pub type Blame = one(Origin) | several(Frozen<Mixture>)
+// The unset bits that an origin may reach, whether or not it's named for them. Suspects can
+// overlap.
+pub data Suspect { bits: u64, origin: Origin }
 
-// The shares of a word don't overlap, and cover all of its unset bits. They say whom to name. If
-// origins with different makers reach the same bit, the word is mixed, and has suspects too.
-pub data Mixture { shares: List<Share>, suspects: Frozen<List<Share>>? = none }
+pub type Blame = one(Origin) | several(Frozen<Breakdown>)
+
+// The shares cover all of a word's unset bits. It has suspects too only if origins with different
+// makers have met in a bit, since otherwise the shares say it all.
+pub data Breakdown { shares: List<Share>, suspects: Frozen<List<Suspect>>? = none }
 
 // The blame means nothing for bits that are set.
 pub data Value { word: Word, blame: Blame }
@@ -35,32 +40,38 @@ pub inline fn Value.each_share(self, visit: fn(Origin, u64)) {
   if @word.unset == 0 { return }
   match @blame {
     :one(origin) => visit(origin, @word.unset)
-    :several(mixture) => for share in mixture.shares {
+    :several(breakdown) => for share in breakdown.shares {
       bits = share.bits & @word.unset
       if bits != 0 { visit(share.origin, bits) }
     }
   }
 }
 
-pub inline fn Value.is_mixed(self) -> Bool {
-  @word.unset != 0 and @blame is :several(Mixture { suspects: some(_), .. })
+pub inline fn Value.has_suspects(self) -> Bool {
+  @word.unset != 0 and @blame is :several(Breakdown { suspects: some(_), .. })
 }
 
 // The origins of its shares, and then any others that may reach its unset bits. Each is listed
 // once, with all the bits that it may reach.
-pub fn Value.suspects(self) -> List<Share> {
+pub fn Value.suspects(self) -> List<Suspect> {
   var reached = Map<Origin, u64>()
-  for share in @shares() + @suspects_after(bits => bits) {
-    reached.get_or_insert(share.origin, 0) |= share.bits
+  @each_share((origin, bits) => { reached[origin] = bits })
+  if @blame is :several(Breakdown { suspects: some(all), .. }) {
+    for suspect in all.value {
+      bits = suspect.bits & @word.unset
+      if bits != 0 { reached.get_or_insert(suspect.origin, 0) |= bits }
+    }
   }
 
-  reached.map((origin, bits) => Share { bits, origin })
+  reached.map((origin, bits) => Suspect { bits, origin })
 }
 
-// The suspects for a result, as suspects.stet keeps them. `reach` is as for `Blend.add`.
-fn Value.suspects_after(self, reach: fn(u64) -> u64) -> List<Share> {
-  :several(Mixture { suspects: some(all), .. }) = @blame
-    else return suspects.of(@shares().map(share => Share { ..share, bits: reach(share.bits) }))
+// An operand's suspects for a result. `reach` takes some of its unset bits, and returns the
+// result's bits that they may change.
+fn Value.suspects_after(self, reach: fn(u64) -> u64) -> List<Suspect> {
+  :several(Breakdown { suspects: some(all), .. }) = @blame
+    else return suspects.of(@shares()
+      .map(share => Suspect { bits: reach(share.bits), origin: share.origin }))
 
   // Neighbors often have the same bits.
   var found = copy all.value, bits: u64 = 0, reached: u64 = 0, has_changed = false
@@ -105,7 +116,7 @@ pub inline fn apply(operation: Operation, a: Value, b: Value) -> Value {
   answer = word.apply(operation, a.word, b.word)
   if answer.unset == 0 { return Value.known(answer.bits) }
 
-  // Nearly always there's just one suspect.
+  // Nearly always there's just one origin.
   if a.blame is :one(origin) and (b.word.unset == 0 or b.blame is :one(other) and other == origin) {
     return Value { word: answer, blame: :one(origin) }
   }
@@ -173,7 +184,7 @@ fn trace_blame(operation: Operation, a: Value, b: Value, unset: u64) -> Blame {
   }
 
   given = Calculation { operation, a: a.word, b: b.word, unset }
-  if not a.is_mixed() and not b.is_mixed() and stay_apart(given, blend.shares) {
+  if not a.has_suspects() and not b.has_suspects() and stay_apart(given, blend.shares) {
     return blend.blame()
   }
 
@@ -209,19 +220,20 @@ fn everything_if_top(bits: u64, unset: u64) -> u64 {
   if bits.bit_width() == unset.bit_width() { word.all_bits } else { 0 }
 }
 
-// Deals out a result's unset bits among origins. The first to reach a bit gets it.
+// Deals out a result's unset bits among origins. The first to answer for a bit gets it.
 type Blend { unclaimed: u64, shares: List<Share> = [] }
 
-// `reach` takes some of the operand's unset bits, and returns the result's bits that they reach.
-fn Blend.add(edit self, operand: Value, reach: fn(u64) -> u64) {
+// `answers_for` takes some of the operand's unset bits, and returns the result's bits that their
+// origin may be named for.
+fn Blend.add(edit self, operand: Value, answers_for: fn(u64) -> u64) {
   if @unclaimed != 0 {
-    operand.each_share((origin, bits) => @give(origin, reach(bits)))
+    operand.each_share((origin, bits) => @give(origin, answers_for(bits)))
   }
 }
 
-fn Blend.add_both(edit self, a: Value, b: Value, reach: fn(u64) -> u64) {
-  @add(a, reach)
-  @add(b, reach)
+fn Blend.add_both(edit self, a: Value, b: Value, answers_for: fn(u64) -> u64) {
+  @add(a, answers_for)
+  @add(b, answers_for)
 }
 
 // Gives each origin the bits that it's seen to change.
@@ -243,8 +255,8 @@ fn Blend.add_by_trial(edit self, operation: Operation, a: Value, b: Value, order
   @add_both(a, b, _ => word.all_bits)
 }
 
-fn Blend.give(edit self, origin: Origin, reached: u64) {
-  bits = reached & @unclaimed
+fn Blend.give(edit self, origin: Origin, offered: u64) {
+  bits = offered & @unclaimed
   if bits == 0 { return }
   @unclaimed ^= bits
   match @shares.find_where(share => share.origin == origin) {
@@ -262,25 +274,28 @@ inline fn Blend.check_complete(self) {
 fn Blend.blame(take self) -> Blame {
   @check_complete()
   if @shares.size == 1 { return :one(@shares[0].origin) }
-  :several(Frozen.of(Mixture { shares: take @shares }))
+  :several(Frozen.of(Breakdown { shares: take @shares }))
 }
 
 // The same for a result that these suspects reach.
-fn Blend.blame_with(take self, take all: List<Share>, a: Value, b: Value) -> Blame {
+fn Blend.blame_with(take self, take all: List<Suspect>, a: Value, b: Value) -> Blame {
   @check_complete()
 
   // A trial may blame a bit on an origin that can't reach it, and that mustn't displace one that
   // can.
-  for share in @shares { suspects.add(edit all, share) }
+  for share in @shares {
+    suspects.add(edit all, Suspect { bits: share.bits, origin: share.origin })
+  }
+
   if not suspects.overlap(all) { return @blame() }
 
   // A running total soon has all of its suspects, and then its stored copies can share one list.
   shared = a.list_like(all) else b.list_like(all) else Frozen.of(all)
-  :several(Frozen.of(Mixture { shares: take @shares, suspects: shared }))
+  :several(Frozen.of(Breakdown { shares: take @shares, suspects: shared }))
 }
 
-fn Value.list_like(self, all: [Share]) -> Frozen<List<Share>>? {
-  if @blame is :several(Mixture { suspects: some(own), .. }) and own.value == all {
+fn Value.list_like(self, all: [Suspect]) -> Frozen<List<Suspect>>? {
+  if @blame is :several(Breakdown { suspects: some(own), .. }) and own.value == all {
     own
   } else {
     none

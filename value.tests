@@ -152,7 +152,7 @@ test "every unset bit is blamed once when many are unset" (words: [Word; 4]) {
 }
 
 fn suspected(value: Value, origin: Origin) -> u64 {
-  value.suspects().first_where(share => share.origin == origin)?.bits else 0
+  value.suspects().first_where(suspect => suspect.origin == origin)?.bits else 0
 }
 
 test "an origin is a suspect for each bit that it can change, and no other that it isn't blamed for" (
@@ -163,7 +163,7 @@ test "an origin is a suspect for each bit that it can change, and no other that 
   b = random_value(edit rng, 3)
   for operation in Operation.all {
     // These values have no bit that two origins reach.
-    if a.is_mixed() or b.is_mixed() { continue }
+    if a.has_suspects() or b.has_suspects() { continue }
 
     answer = apply(operation, a, b)
     for source in a.shares() + b.shares() {
@@ -186,7 +186,7 @@ test "however many blocks are mixed, each bit has one suspect for each maker" {
     // The lowest bit is unset, or else a product would soon be a known zero.
     unset = (rng.next() & rng.next()) | 1
     total = apply(operation, unset_from(block(n, rng.below(4)), unset), total)
-    :several(Mixture { suspects: some(all), .. }) = total.blame else panic("it's mixed")
+    :several(Breakdown { suspects: some(all), .. }) = total.blame else panic("origins have met")
     for place in 0..64 {
       expect all.count(suspect => ((suspect.bits >> place) & 1) == 1) <= 5
     }
@@ -198,5 +198,5 @@ test "however many blocks are mixed, each bit has one suspect for each maker" {
 test "a block stands for others of its maker only in bits that it reaches itself" {
   (low, high) = (unset_from(block(1, 0), 0x0f), unset_from(block(2, 0), 0xf0))
   mixed = apply(:bit_xor, apply(:bit_xor, unset_from(ann, 0xff), low), high)
-  expect mixed.masked(0x10).suspects().map(share => share.origin) == [ann, block(2, 0)]
+  expect mixed.masked(0x10).suspects().map(suspect => suspect.origin) == [ann, block(2, 0)]
 }
