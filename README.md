@@ -146,7 +146,7 @@ Of memory (memory.stet and shadow.stet):
 - A new frame or block is wholly unset, padding included, and no other byte changes.
 - Exactly the mixed pages have a shadow page of their own, and `mixed_page_count` counts them.
 
-Of one operation (proved.stet, value.stet and program.stet):
+Of one operation (proved.stet, tracking.stet and program.stet):
 - A bit that's called set in the result of any operation is the same whatever garbage the operands'
   unset bits held.
 - A bit that's masked by a known zero in `and`, or a known one in `or`, is set.

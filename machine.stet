@@ -8,6 +8,7 @@ import ./memory { Memory, Width, page_size }
 import ./messages { Fault, Problem, Site, Use, Warning }
 import ./offsets { Offsets }
 import ./program { Program }
+import ./tracking
 import ./value { Blame, Origin, Reservation, Value }
 import ./word { Operation, Word }
 
@@ -269,7 +270,7 @@ inline fn Machine.calculate(edit self, operation: Operation, current: Instructio
   proved require current.action() == :calculate(operation)
   claim @has_run(old self, current, false)
 
-  @put(current.a, value.apply(operation, @get(current.b), @get(current.c)))
+  @put(current.a, tracking.apply(operation, @get(current.b), @get(current.c)))
 }
 
 fn Machine.move_if(edit self, current: Instruction) {
@@ -295,7 +296,7 @@ fn Machine.move_if(edit self, current: Instruction) {
     word.all_bits
   }
 
-  @put(a, value.choose(condition, kept, offered, swayed))
+  @put(a, tracking.choose(condition, kept, offered, swayed))
 }
 
 // Gives up a value's shadow to make a decision with it, and warns if any of it is unset.
@@ -353,7 +354,7 @@ inline fn Machine.running_calls(self) -> Chain {
 }
 
 fn Machine.compare(edit self, operation: Operation, a: u32, b: u32) -> Bool {
-  @use(:branch, value.apply(operation, @get(a), @get(b))) == 1
+  @use(:branch, tracking.apply(operation, @get(a), @get(b))) == 1
 }
 
 fn Machine.target(edit self, slot: u32) -> Int fails Problem {
@@ -433,9 +434,9 @@ fn Machine.address(edit self, base: u32, offset: u32, width: Width) -> Size fail
 
   // The rule for a sum takes its operands to be unrelated.
   sum = if base == offset {
-    @get(base).shifted(:shift_left, 1)
+    tracking.shifted(@get(base), :shift_left, 1)
   } else {
-    value.apply(:add, @get(base), @get(offset))
+    tracking.apply(:add, @get(base), @get(offset))
   }
 
   proof sums_keep_doubt(x, y)

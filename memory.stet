@@ -5,6 +5,7 @@ part proofs/memory
 
 import ./blames { Blames }
 import ./shadow { Shadow, words_per_page }
+import ./tracking { shifted }
 import ./value { Origin, Value }
 import ./word { Word, all_bits }
 
@@ -123,12 +124,12 @@ pub fn Memory.load(self, address: Size, width: Width) -> Value {
   claim result.word == @loaded(address, width)
 
   (index, shift) = locate(address)
-  low = @value_at(index).shifted(:shift_right, shift)
+  low = shifted(@value_at(index), :shift_right, shift)
   if shift + 8 * width <= 64 { return low.masked(mask_of(width)) }
 
-  high = @value_at(index + 1).shifted(:shift_left, 64 - shift)
+  high = shifted(@value_at(index + 1), :shift_left, 64 - shift)
   proof halves_join(@word(index), @word(index + 1), address % 8, width)
-  value.apply(:bit_or, low, high.masked(mask_of(width)))
+  tracking.apply(:bit_or, low, high.masked(mask_of(width)))
 }
 
 // Stores bits that are all set.
@@ -150,9 +151,9 @@ pub fn Memory.store(edit self, address: Size, width: Width, stored: Value) {
   }
 
   (index, shift) = locate(address)
-  @put(index, mask_of(width) <<% shift, stored.shifted(:shift_left, shift))
+  @put(index, mask_of(width) <<% shift, shifted(stored, :shift_left, shift))
   if shift + 8 * width > 64 {
-    @put(index + 1, mask_of(width) >> (64 - shift), stored.shifted(:shift_right, 64 - shift))
+    @put(index + 1, mask_of(width) >> (64 - shift), shifted(stored, :shift_right, 64 - shift))
   }
 }
 
@@ -213,7 +214,7 @@ fn doubled(low: Value, width: Width) -> Value {
 
   proof parts_apart(low.word, high)
   proof raising_clears_the_way(low.word, width)
-  value.apply(:bit_or, low, low.shifted(:shift_left, 8 * width))
+  tracking.apply(:bit_or, low, shifted(low, :shift_left, 8 * width))
 }
 
 fn Memory.fill_words(edit self, page: Int, from: Int, to: Int, pattern: Value) {
@@ -445,7 +446,7 @@ fn Memory.put(edit self, index: Size, mask: u64, take stored: Value) {
   merged = if mask == all_bits {
     stored
   } else {
-    value.apply(:bit_or, @value_at(index).masked(~mask), stored.masked(mask))
+    tracking.apply(:bit_or, @value_at(index).masked(~mask), stored.masked(mask))
   }
 
   prove merged.word == blended(@word(index), mask, (old stored).word)

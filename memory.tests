@@ -78,7 +78,7 @@ fn random_value(edit rng: random.Rng) -> Value {
   var mixed = Value.known(rng.next())
   for _ in 0..rng.below(3) {
     unset = if rng.chance(0.3) { all_bits } else { rng.next() & rng.next() }
-    mixed = value.apply(:bit_xor, mixed, unset_from(:register(u8(rng.below(3))), unset))
+    mixed = tracking.apply(:bit_xor, mixed, unset_from(:register(u8(rng.below(3))), unset))
   }
 
   mixed

@@ -1,13 +1,101 @@
-// Keeps every origin that may reach each bit of a word, in a space that depends only on their
-// makers.
+// The rules for suspects: they keep every origin that may reach each bit of a result, in a space
+// that depends only on the origins' makers.
 //
 // A list of suspects is in order of maker. Origins with one maker never share a bit, since a report
 // can't tell them apart: the one that has a bit stands for all of them that reach it.
 import ./instruction { register_count }
-import ./value { Origin, Suspect }
+import ./reach { Calculation }
+import ./value { Breakdown, Origin, Share, Suspect, Value }
+import ./word { Operation }
 
-// Puts any suspects in that form.
-pub fn of(given: [Suspect]) -> List<Suspect> {
+// The suspects for a result with this shadow and these shares, or none if no makers meet in it.
+pub inline fn in_calculation(
+  operation: Operation,
+  a: Value,
+  b: Value,
+  unset: u64,
+  shares: [Share],
+) -> Frozen<List<Suspect>>? {
+  given = Calculation { operation, a: a.word, b: b.word, unset }
+  if not a.has_suspects() and not b.has_suspects() and stay_apart(given, shares) { return none }
+
+  in_a = passed_on(a, bits => given.reach(:left, bits))
+  in_b = passed_on(b, bits => given.reach(:right, bits))
+  to_keep(merged(in_a, in_b), shares, a, b)
+}
+
+// A quick test that each bit of a result is reached by just the origin whose share it's in.
+inline fn stay_apart(given: Calculation, shares: [Share]) -> Bool {
+  Calculation { operation, a, b, unset } = given
+  match operation {
+    :bit_and | :bit_or | :bit_xor => (a.unset & b.unset) == 0
+    :add if (a.highest() & b.highest()) == 0 => true
+
+    // A carry can't get past a bit of the result that's set.
+    :add | :subtract => (a.unset & b.unset) == 0
+      and shares.all(share => ((share.bits <<% 1) & unset & ~share.bits) == 0)
+    :shift_left | :shift_right | :shift_signed => b.unset == 0
+    :multiply | :divide | :remainder => b.is_known_power_of_two()
+    :equal | :less | :below => false
+  }
+}
+
+// The same for a `cmov` that garbage decides.
+pub fn in_choice(
+  condition: Value,
+  kept: Value,
+  offered: Value,
+  swayed: u64,
+  shares: [Share],
+) -> Frozen<List<Suspect>>? {
+  in_values = merged(passed_on(kept, bits => bits), passed_on(offered, bits => bits))
+  in_condition = passed_on(condition, _ => swayed)
+  to_keep(merged(in_values, in_condition), shares, kept, offered)
+}
+
+// An operand's suspects for a result. `reach` takes some of its unset bits, and returns the
+// result's bits that they may change.
+fn passed_on(operand: Value, reach: fn(u64) -> u64) -> List<Suspect> {
+  :several(Breakdown { suspects: some(all), .. }) = operand.blame
+    else return of(operand.shares()
+      .map(share => Suspect { bits: reach(share.bits), origin: share.origin }))
+
+  // Neighbors often have the same bits.
+  var found = copy all.value, bits: u64 = 0, reached: u64 = 0, has_changed = false
+  for edit suspect in found {
+    if suspect.bits != bits {
+      bits = suspect.bits
+      reached = if (bits & operand.word.unset) == 0 { 0 } else { reach(bits & operand.word.unset) }
+      if reached != bits { has_changed = true }
+    }
+
+    suspect.bits = reached
+  }
+
+  if has_changed { of(found) } else { found }
+}
+
+// The list that a result of `a` and `b` has to keep beside its shares, if any.
+fn to_keep(take all: List<Suspect>, shares: [Share], a: Value, b: Value) -> Frozen<List<Suspect>>? {
+  // A trial may blame a bit on an origin that can't reach it, and that mustn't displace one that
+  // can.
+  for share in shares {
+    add(edit all, Suspect { bits: share.bits, origin: share.origin })
+  }
+
+  if not overlap(all) { return none }
+
+  // A running total soon has all of its suspects, and then its stored copies can share one list.
+  list_like(all, a) else list_like(all, b) else Frozen.of(all)
+}
+
+fn list_like(all: [Suspect], operand: Value) -> Frozen<List<Suspect>>? {
+  :several(Breakdown { suspects: some(own), .. }) = operand.blame else return none
+  if own.value == all { own } else { none }
+}
+
+// Puts any suspects in order of maker.
+fn of(given: [Suspect]) -> List<Suspect> {
   var all = List<Suspect>()
   all.reserve(given.size)
   for suspect in given { add(edit all, suspect) }
@@ -15,13 +103,13 @@ pub fn of(given: [Suspect]) -> List<Suspect> {
 }
 
 // The suspects of both lists. The longer one is often a running total's, and needs no change.
-pub fn merged(take one: List<Suspect>, take other: List<Suspect>) -> List<Suspect> {
+fn merged(take one: List<Suspect>, take other: List<Suspect>) -> List<Suspect> {
   if one.size < other.size { swap(edit one, edit other) }
   for suspect in other { add(edit one, suspect) }
   one
 }
 
-pub fn add(edit all: List<Suspect>, suspect: Suspect) {
+fn add(edit all: List<Suspect>, suspect: Suspect) {
   end = if all.last() is some(last) and is_before(suspect.origin, last.origin) {
     all.partition_point(each => not is_before(suspect.origin, each.origin))
   } else {
@@ -40,7 +128,7 @@ pub fn add(edit all: List<Suspect>, suspect: Suspect) {
 }
 
 // Whether some bit has more than one.
-pub fn overlap(suspects: [Suspect]) -> Bool {
+fn overlap(suspects: [Suspect]) -> Bool {
   var seen: u64 = 0
   for suspect in suspects {
     if (seen & suspect.bits) != 0 { return true }
