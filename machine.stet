@@ -8,6 +8,7 @@ import ./memory { Memory, Width, page_size }
 import ./messages { Fault, Problem, Site, Use, Warning }
 import ./offsets { Offsets }
 import ./program { Program }
+import ./suspects { Offer }
 import ./tracking
 import ./value { Blame, Origin, Reservation, Value }
 import ./word { Operation, Word }
@@ -286,17 +287,15 @@ fn Machine.move_if(edit self, current: Instruction) {
   offered = if c == b and highest.is_power_of_two() { Value.known(highest) } else { @get(c) }
   proof choosing_gives_the_outcome(@state().choice(current), kept.word, offered.word)
 
-  // Nor can the condition change anything if both values are one register. If it's the offered one,
-  // each of its bits is copied, and the rest only matter where they replace a one.
-  swayed = if c == b {
-    kept.word.highest() | offered.word.lowest()
-  } else if a == c {
-    0
+  offer: Offer = if c == b {
+    :the_condition
+  } else if c == a {
+    :the_kept_value
   } else {
-    word.all_bits
+    :another_value
   }
 
-  @put(a, tracking.choose(condition, kept, offered, swayed))
+  @put(a, tracking.choose(condition, kept, offered, offer))
 }
 
 // Gives up a value's shadow to make a decision with it, and warns if any of it is unset.

@@ -6,7 +6,7 @@
 import ./instruction { register_count }
 import ./reach { Calculation }
 import ./value { Breakdown, Origin, Share, Suspect, Value }
-import ./word { Operation }
+import ./word { Operation, all_bits }
 
 // The suspects for a result with this shadow and these shares, or none if no makers meet in it.
 pub inline fn in_calculation(
@@ -40,16 +40,29 @@ inline fn stay_apart(given: Calculation, shares: [Share]) -> Bool {
   }
 }
 
-// The same for a `cmov` that garbage decides.
+// Whether the value that a `cmov` offers is in the same register as another of its operands.
+pub type Offer = the_condition | the_kept_value | another_value
+
+// The same as `in_calculation`, for a `cmov` that garbage decides.
 pub fn in_choice(
   condition: Value,
   kept: Value,
   offered: Value,
-  swayed: u64,
+  offer: Offer,
+  unset: u64,
   shares: [Share],
 ) -> Frozen<List<Suspect>>? {
+  // The bits that the condition can change, other than by being one of the values.
+  swayed = match offer {
+    // Each of its bits is copied, and the rest only matter where they replace a one. A lone bit is
+    // offered as a known one, so it has to be counted here.
+    :the_condition => kept.word.highest() | offered.word.lowest()
+    :the_kept_value => 0
+    :another_value => all_bits
+  }
+
   in_values = merged(passed_on(kept, bits => bits), passed_on(offered, bits => bits))
-  in_condition = passed_on(condition, _ => swayed)
+  in_condition = passed_on(condition, _ => swayed & unset)
   to_keep(merged(in_values, in_condition), shares, kept, offered)
 }
 

@@ -1,7 +1,7 @@
 // Computes with values. A result gets its bits and its shadow from word.stet, its shares from
 // naming.stet, and its suspects from suspects.stet.
 import ./naming
-import ./suspects
+import ./suspects { Offer }
 import ./value { Blame, Value }
 import ./word { Operation, Word, compute }
 
@@ -46,8 +46,8 @@ pub inline fn shifted(take given: Value, shift: Operation, places: Int) -> Value
   Value { word: moved, blame: take given.blame }
 }
 
-// `swayed` has the bits that the condition can change, other than by being one of the values.
-pub fn choose(condition: Value, kept: Value, offered: Value, swayed: u64) -> Value {
+// What a `cmov` gives.
+pub fn choose(condition: Value, kept: Value, offered: Value, offer: Offer) -> Value {
   claim result.word == word.choose(condition.word, kept.word, offered.word)
 
   answer = word.choose(condition.word, kept.word, offered.word)
@@ -63,6 +63,6 @@ pub fn choose(condition: Value, kept: Value, offered: Value, swayed: u64) -> Val
 
   passed_over = if condition.word.bits == 0 { offered } else { kept }
   shares = naming.in_choice(condition, chosen, passed_over, answer.unset)
-  meeting = suspects.in_choice(condition, kept, offered, swayed & answer.unset, shares)
+  meeting = suspects.in_choice(condition, kept, offered, offer, answer.unset, shares)
   Value { word: answer, blame: Blame.of(shares, meeting) }
 }
