@@ -3,14 +3,14 @@ part meaning, sprint, proofs/machine, proofs/garbage
 
 import ./allocator { Allocator }
 import ./chain { Chain, max_calls }
+import ./culprits { Culprits, Gathering }
 import ./instruction { Instruction, first_constant, register_count, stack_pointer }
 import ./memory { Memory, Width, page_size }
 import ./messages { Fault, Problem, Site, Use, Warning }
-import ./offsets { Offsets }
 import ./program { Program }
 import ./suspects { Offer }
 import ./tracking
-import ./value { Blame, Origin, Reservation, Value }
+import ./value { Blame, Reservation, Value }
 import ./word { Operation, Word }
 
 // Memory is one page for globals, then the stack, then the heap. An origin keeps an address in 32
@@ -302,37 +302,14 @@ fn Machine.move_if(edit self, current: Instruction) {
 fn Machine.use(edit self, use: Use, used: Value) -> u64 {
   claim result == used.word.bits and @has_warned(old self, use_of(use, used.word.unset))
 
-  if used.word.unset == 0 { return used.word.bits }
-
-  if used.blame is :one(origin) {
-    @warn(use, [origin], [])
-  } else {
-    suspects = if used.has_suspects() { used.suspects().map(share => share.origin) } else { [] }
-    @warn(use, used.shares().map(share => share.origin), suspects)
-  }
-
+  if used.word.unset != 0 { @warn(use, Culprits.of(used)) }
   used.word.bits
 }
 
-fn Machine.warn(
-  edit self,
-  use: Use,
-  origins: [Origin],
-  suspects: [Origin],
-  take bytes: List<Offsets> = [],
-  take suspect_bytes: List<Offsets> = [],
-) {
+fn Machine.warn(edit self, use: Use, culprits: Culprits) {
   claim @has_warned(old self, [use])
 
-  @warnings.push_back(Warning {
-    use,
-    step: @steps,
-    site: @site(),
-    sources: origins.map(origin => messages.source_of(@program, origin)),
-    bytes,
-    suspects: suspects.map(origin => messages.source_of(@program, origin)),
-    suspect_bytes,
-  })
+  @warnings.push_back(culprits.warning(@program, use, @steps, @site()))
 }
 
 fn Machine.site(self) -> Site {
@@ -461,28 +438,16 @@ fn Machine.range_size(edit self, starts: [u32], size: u32) -> u64 {
   if @slots[size] == Word { bits: 0 } { return 0 }
 
   if @slots[size].unset != 0 or starts.any(slot => @slots[slot].unset != 0) {
-    (origins, suspects) = @origins_in(starts + [size])
-    @warn(:address, origins, suspects)
+    @warn(:address, :gathered(@gather(starts + [size])))
   }
 
   @slots[size].bits
 }
 
-// The origins to name for several operands, and their suspects.
-fn Machine.origins_in(self, slots: [u32]) -> (List<Origin>, List<Origin>) {
-  var origins = List<Origin>()
-  for slot in slots {
-    for share in @get(slot).shares() { _ = origins.push_unique(share.origin) }
-  }
-
-  if not slots.any(slot => @get(slot).has_suspects()) { return (origins, []) }
-
-  var suspects = Set.of(origins)
-  for slot in slots {
-    suspects.extend(@get(slot).suspects().map(share => share.origin))
-  }
-
-  (origins, suspects.keys())
+fn Machine.gather(self, slots: [u32]) -> Gathering {
+  var gathering = Gathering.new()
+  for slot in slots { gathering.add(@get(slot)) }
+  gathering
 }
 
 fn Machine.range_start(self, slot: u32, size: u64) -> Size fails Problem {
@@ -493,7 +458,7 @@ fn Machine.write(edit self, address: Size, size: Size) {
   claim @has_warned(old self, if @memory.has_unset(address, size) { [:output] } else { [] })
   claim @output == old @output + @memory.contents_of(address, size)
 
-  var bytes = Map<Origin, Offsets>(), has_unset = false, has_suspects = false, done = 0
+  var gathering = Gathering.new(), has_unset = false, done = 0
   while done < size {
     invariant has_unset == @memory.has_unset(address, done)
 
@@ -502,37 +467,12 @@ fn Machine.write(edit self, address: Size, size: Size) {
     @output.extend(written.bits.le_bytes()[..width])
     if written.unset != 0 {
       has_unset = true
-      blamed = @memory.load(at, width)
-      if blamed.has_suspects() { has_suspects = true }
-      blamed.each_share((origin, bits) => add_bytes(edit bytes, origin, bits, done))
+      gathering.add(@memory.load(at, width), offset: done)
     }
 
     proof memory.reading_more(@memory, address, done, width, written)
     done += width
   }
 
-  if has_unset {
-    suspects = if has_suspects { @suspect_bytes(address, size, bytes.keys()) } else { Map() }
-    @warn(:output, bytes.keys(), suspects.keys(), bytes.values(), suspects.values())
-  }
-}
-
-// The bytes of a range that each suspect may reach, starting with the origins that are named.
-fn Machine.suspect_bytes(self, address: Size, size: Size, named: [Origin]) -> Map<Origin, Offsets> {
-  var bytes = Map.of(named, origin => (origin, Offsets {}))
-  for done in 0..size by 8 {
-    for suspect in @memory.load(address + done, min(8, size - done)).suspects() {
-      add_bytes(edit bytes, suspect.origin, suspect.bits, done)
-    }
-  }
-
-  bytes
-}
-
-// Gives an origin each byte that has one of its bits, in a word that's written at `offset`.
-fn add_bytes(edit bytes: Map<Origin, Offsets>, origin: Origin, bits: u64, offset: Int) {
-  edit offsets = bytes.get_or_insert(origin, Offsets {})
-  for n in 0..8 {
-    if ((bits >> (8 * n)) & 0xff) != 0 { offsets.add(offset + n) }
-  }
+  if has_unset { @warn(:output, :gathered(gathering)) }
 }

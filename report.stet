@@ -62,6 +62,8 @@ pub fn Report.add(edit self, warning: Warning) {
     == old @suppressed_count + Int(every source in sources { @hides(warning, source) })
 
   if @hides_a_suspect(warning) {
+    // A machine's suspects begin with its sources, and counting one again changes nothing. But an
+    // importer can build or edit a Warning, and no source of that one may get lost either.
     @count(warning, warning.suspects + warning.sources, warning.suspect_bytes + warning.bytes)
   } else {
     @count(warning, warning.sources, warning.bytes)

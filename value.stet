@@ -62,16 +62,22 @@ pub inline fn Value.has_suspects(self) -> Bool {
 // The origins of its shares, and then any others that may reach its unset bits. Each is listed
 // once, with all the bits that it may reach.
 pub fn Value.suspects(self) -> List<Suspect> {
-  var reached = Map<Origin, u64>()
-  @each_share((origin, bits) => { reached[origin] = bits })
-  if @blame is :several(Breakdown { suspects: some(all), .. }) {
-    for suspect in all.value {
-      bits = suspect.bits & @word.unset
-      if bits != 0 { reached.get_or_insert(suspect.origin, 0) |= bits }
+  var found = List<Suspect>()
+  @each_share((origin, bits) => found.push(Suspect { bits, origin }))
+  :several(Breakdown { suspects: some(all), .. }) = @blame else return found
+
+  named_count = found.size
+  found.reserve(all.size)
+  for suspect in all.value {
+    bits = suspect.bits & @word.unset
+    if bits == 0 { continue }
+    match found[..named_count].find_where(named => named.origin == suspect.origin) {
+      some(at) => found[at].bits |= bits
+      none => found.push(Suspect { ..suspect, bits })
     }
   }
 
-  reached.map((origin, bits) => Suspect { bits, origin })
+  found
 }
 
 // Keeps the bits in the mask, and makes the others known zeros.
