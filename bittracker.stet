@@ -6,6 +6,7 @@
 
 pub module
 
+import ./lines
 import ./machine
 import ./messages
 import ./offsets
@@ -17,7 +18,7 @@ import ./word
 pub type Program = program.Program
 pub type SyntaxError = program.SyntaxError
 pub type Mistake = program.Mistake
-pub type Place = program.Place
+pub type Place = lines.Place
 
 pub type Machine = machine.Machine
 pub type Options = machine.Options

@@ -1,7 +1,8 @@
 // What the machine tells its user: warnings about unset bits, and faults that stop a program.
 import ./chain { Chain, max_calls }
+import ./lines { Place }
 import ./offsets { Offsets }
-import ./program { Place, Program }
+import ./program { Program }
 import ./value { Origin, Reservation }
 
 // An instruction, with the innermost calls that it ran under: up to 8, and the innermost first.
@@ -119,11 +120,7 @@ pub fn site_of(program: Program, instruction: Int, calls: Chain) -> Site {
     called_from.push(program.lines[return_to - 1].shared_place())
   }
 
-  Site {
-    place: program.lines[instruction].whole_place(),
-    called_from,
-    has_more_calls: calls.has_more,
-  }
+  Site { place: program.lines[instruction].place(), called_from, has_more_calls: calls.has_more }
 }
 
 pub fn source_of(program: Program, origin: Origin) -> Source {

@@ -1,31 +1,7 @@
 // Assembles text into a program, and remembers where each instruction was written.
 import ./instruction { Code, Instruction, Operand, first_constant, register_count, stack_pointer }
+import ./lines { Line, Place, Routine }
 import ./word { compute }
-
-// Where an instruction was written. `routine` is the last label before it that has no dot.
-pub data Place { line: Int, text: Text, routine: Text? }
-
-// A Place has its own copy of its routine's name. That's made in advance, to keep warnings quick,
-// only if the name is this short. Otherwise one label could be copied into every line of a program.
-const max_copied_name = 64
-
-// A line that has an instruction.
-pub type Line {
-  place: Frozen<Place>,         // Shared, since one warning can name many.
-  long_routine: Frozen<Text>?,  // The routine's name, if the place leaves it out.
-  routine_line: Int,            // Where the routine starts, or 0 above the first.
-}
-
-pub fn Line.number(self) -> Int { @place.line }
-
-pub inline fn Line.whole_place(self) -> Place {
-  routine = @long_routine else return @place.value
-  Place { ..@place.value, routine: routine.value }
-}
-
-pub inline fn Line.shared_place(self) -> Frozen<Place> {
-  if @long_routine is none { @place } else { Frozen.of(@whole_place()) }
-}
 
 // The instructions end with a `halt` that has no line, so a program can't run off its end.
 pub type Program {
@@ -38,9 +14,7 @@ pub type Program {
 
 // Where an instruction was written, for claims.
 pub spec fn Program.place_of(self, instruction: Int) -> Place? {
-  line = try @lines.get(instruction)
-  routine = line.long_routine else return line.place.value
-  Place { ..line.place.value, routine: routine.value }
+  @lines.get(instruction)?.stands_for()
 }
 
 // Whether it has an `in`.
@@ -96,31 +70,24 @@ type Assembler { labels: Map<(Int, Text), Int> = Map(), slots: Map<u64, u32> = M
 
 // The first pass. Returns the lines that have an instruction, without labels or comments.
 fn Assembler.find_labels(edit self, source: Str) -> List<Line> {
-  var lines = List<Line>(), routine: Text? = none, long_routine: Frozen<Text>? = none
-  var routine_line = 0
+  var lines = List<Line>(), routine: Frozen<Routine>? = none
   for index, written in source.lines() {
     line = index + 1
     var text = written.cut(';').0.trim()
     if text.cut(':') is (label, some(rest)) {
       if not is_label(label) { fail SyntaxError { line, text: label, mistake: :bad_label } }
-      if not label.starts_with(".") {
-        routine = if label.size <= max_copied_name { label } else { none }
-        long_routine = if routine is none { Frozen.of(copy label) } else { none }
-        routine_line = line
-      }
+      if not label.starts_with(".") { routine = Frozen.of(Routine { name: label, line }) }
 
-      key = label_key(label, routine_line)
-      if @labels.has(key) {
+      key = label_key(label, routine?.line else 0)
+      if @labels.put(key, lines.size) is not none {
         fail SyntaxError { line, text: label, mistake: :duplicate_label }
       }
 
-      @labels[key] = lines.size
       text = rest.trim()
     }
 
     if not text.is_empty() {
-      place = Place { line, text: text.words().list().join(" "), routine }
-      lines.push(Line { place: Frozen.of(place), long_routine, routine_line })
+      lines.push(Line.new(line, text.words().list().join(" "), routine))
     }
   }
 
@@ -163,20 +130,20 @@ fn parse_hex(digits: Str) -> u64? {
   number
 }
 
-fn Line.error(self, text: Str, mistake: Mistake) -> SyntaxError {
-  SyntaxError { line: @number(), text, mistake }
+fn error_in(line: Line, text: Str, mistake: Mistake) -> SyntaxError {
+  SyntaxError { line: line.number(), text, mistake }
 }
 
 fn Assembler.translate(edit self, line: Line) -> Instruction {
   claim if succeeds { writes_only_registers(result) }
 
-  (mnemonic, rest) = line.place.text.cut(' ')
+  (mnemonic, rest) = line.text().cut(' ')
   code = Code.all.first_where(each => each.mnemonic == mnemonic)
-    else fail line.error(mnemonic, :unknown_instruction)
+    else fail error_in(line, mnemonic, :unknown_instruction)
   var written = List<Str>()
   if rest is some(operands) { written = operands.split(',').list() }
   if written.size != code.operands.size {
-    fail line.error(mnemonic, :operand_count(code.operands.size))
+    fail error_in(line, mnemonic, :operand_count(code.operands.size))
   }
 
   var fields = List<u32>()
@@ -202,19 +169,20 @@ fn Assembler.operand(edit self, operand: Operand, text: Str, line: Line) -> List
   match operand {
     :register => {
       if register_slot(text) is some(slot) and slot != stack_pointer { return [slot] }
-      fail line.error(text, :not_a_register)
+      fail error_in(line, text, :not_a_register)
     }
     :value => [@value(text, line)]
     :label => [@label(text, line)]
     :address => {
-      inside = text.strip_prefix("[")?.strip_suffix("]") else fail line.error(text, :not_an_address)
+      inside =
+        text.strip_prefix("[")?.strip_suffix("]") else fail error_in(line, text, :not_an_address)
       (base, offset) = match (inside.cut('+'), inside.cut('-')) {
         ((left, some(right)), _) => (left, "{right.trim()}")
         (_, (left, some(right))) => (left, "-{right.trim()}")
         else => (inside, "0")
       }
 
-      if base.is_blank() or offset.is_empty() { fail line.error(text, :not_an_address) }
+      if base.is_blank() or offset.is_empty() { fail error_in(line, text, :not_an_address) }
       [@value(base.trim(), line), @value(offset, line)]
     }
   }
@@ -223,11 +191,12 @@ fn Assembler.operand(edit self, operand: Operand, text: Str, line: Line) -> List
 fn Assembler.value(edit self, text: Str, line: Line) -> u32 {
   if register_slot(text) is some(slot) { return slot }
   if is_label(text) { return @constant(@label(text, line)) }
-  @constant(parse_number(text) else fail line.error(text, :not_a_value))
+  @constant(parse_number(text) else fail error_in(line, text, :not_a_value))
 }
 
 fn Assembler.label(self, text: Str, line: Line) -> u32 {
-  u32(@labels.get(label_key(text, line.routine_line)) else fail line.error(text, :unknown_label))
+  key = label_key(text, line.routine_line)
+  u32(@labels.get(key) else fail error_in(line, text, :unknown_label))
 }
 
 fn Assembler.constant(edit self, number: u64) -> u32 {

@@ -15,7 +15,7 @@ test "operands become slots, and a dotted label belongs to its routine" {
     Instruction { code: :halt, a: 0, b: 0, c: 0 },
   ]
 
-  expect program.lines[2].whole_place()
+  expect program.lines[2].place()
     == Place { line: 5, text: "blt r15, first, .loop", routine: "second" }
 }
 
