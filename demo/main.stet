@@ -34,9 +34,20 @@ fn main() -> u8 {
 // Signals wait in a queue, so that they can't cut a write short.
 type Interrupt { queue: read SignalQueue, signal: SignalKind? = none }
 
-fn Interrupt.has_come(edit self) -> Bool {
+// The first signal that has come, if any has.
+fn Interrupt.poll(edit self) -> SignalKind? {
   if @signal is none { @signal = @queue.next(wait: 0s) }
-  @signal is not none
+  @signal
+}
+
+type Ending = halted | faulted(Fault) | signaled(SignalKind) | output_failed(io.Error)
+
+fn Ending.is_interruption(self, machine: Machine) -> Bool {
+  match self {
+    :halted | :faulted(_) => false
+    :signaled(_) => true
+    :output_failed(_) => machine.next_line() is not none  // It may have been the last write.
+  }
 }
 
 fn check(source: Str, suppressions: Str, take interrupt: Interrupt) -> u8 {
@@ -44,23 +55,24 @@ fn check(source: Str, suppressions: Str, take interrupt: Interrupt) -> u8 {
   var report = Report.new(suppressions)
   input = if program.reads_input() { read_input(edit interrupt) } else { [] }
   var machine = Machine.new(program, Options { input })
-  run(edit machine, edit report, edit interrupt) catch problem {
-    // Ctrl-C also ends the rest of a pipeline, so a closed pipe is no news then.
-    if problem is Fault(_) or not interrupt.has_come() {
-      print_report(report, machine, is_interrupted: machine.next_line() is not none)
-      fail problem
-    }
+  ending = run(edit machine, edit report, edit interrupt)
+
+  io.print_error("{report}")
+  if ending.is_interruption(machine) { io.print_error("interrupted after {machine.steps} steps") }
+  match ending {
+    :halted => {}
+    :faulted(fault) => fail fault
+    :signaled(signal) => Signals.exit_with_signal(signal)
+    :output_failed(error) => fail error
   }
 
-  print_report(report, machine, is_interrupted: interrupt.has_come())
-  if interrupt.signal is some(signal) { Signals.exit_with_signal(signal) }
   if report.findings().is_empty() { 0 } else { 1 }
 }
 
 // Reads until the input ends or there's an interrupt. A read that runs out of time takes no bytes.
 fn read_input(edit interrupt: Interrupt) -> List<u8> {
   var input = List<u8>()
-  while not interrupt.has_come() {
+  while interrupt.poll() is none {
     chunk = tasks.limit_waits(max_delay, io.read_stdin_chunk) catch io.Error {
       reason: :busy | :canceled,
       ..,
@@ -74,27 +86,37 @@ fn read_input(edit interrupt: Interrupt) -> List<u8> {
   input
 }
 
-// Runs until the program halts or is interrupted. However it ends, the output is written.
-fn run(edit machine: Machine, edit report: Report, edit interrupt: Interrupt) {
-  var due = Clock.monotonic()
+// Takes turns at writing the output and running the program. It only returns after a write, so no
+// output is left behind.
+fn run(edit machine: Machine, edit report: Report, edit interrupt: Interrupt) -> Ending {
+  var own_ending: Ending? = none
   loop {
-    now = Clock.monotonic()
-    if now >= due or machine.output.size >= slice_bytes {
-      io.write_stdout(machine.take_output())
-      if interrupt.has_come() { return }
-      due = now + max_delay
+    due = Clock.monotonic() + max_delay
+    io.write_stdout(machine.take_output()) catch error {
+      // Ctrl-C also ends the rest of a pipeline, so a closed pipe is no news then.
+      return if interrupt.poll() is some(signal) {
+        :signaled(signal)
+      } else {
+        :output_failed(error)
+      }
     }
 
-    status = machine.run(warning => report.add(warning), slice_steps, slice_bytes) catch fault {
-      io.write_stdout(machine.take_output())
-      fail fault
-    }
-
-    if status is :halted { return io.write_stdout(machine.take_output()) }
+    // A fault is told even if a signal has come too.
+    if own_ending is some(:faulted(fault)) { return :faulted(fault) }
+    if interrupt.poll() is some(signal) { return :signaled(signal) }
+    if own_ending is some(:halted) { return :halted }
+    own_ending = run_until(due, edit machine, edit report)
   }
 }
 
-fn print_report(report: Report, machine: Machine, is_interrupted: Bool) {
-  io.print_error("{report}")
-  if is_interrupted { io.print_error("interrupted after {machine.steps} steps") }
+// Runs until output is due or has piled up. Returns how the program ended, if it did so first.
+fn run_until(due: MonotonicTime, edit machine: Machine, edit report: Report) -> Ending? {
+  loop {
+    status = machine.run(warning => report.add(warning), slice_steps, slice_bytes) catch fault {
+      return :faulted(fault)
+    }
+
+    if status is :halted { return :halted }
+    if Clock.monotonic() >= due or machine.output.size >= slice_bytes { return none }
+  }
 }
