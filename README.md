@@ -1,10 +1,18 @@
 # bittracker
-A package that runs programs on an invented machine, with a shadow for every bit of its registers
-and memory. It warns only when a bit that was never set affects a branch, an address or output, and
-names the instruction and the stack frame or allocation that the bit came from. Copying unset bytes
-is quiet, and so is computing with them. A report groups the warnings into one finding for each bug.
+Reading memory that was never set causes bugs that come and go. This package finds them in programs for
+a small invented machine, which you write in its assembly language. It runs your program, and keeps a
+*shadow* for every bit of the registers and memory, which says whether that bit has been set. What an
+unset bit happens to hold is called *garbage*.
 
-Add it with `stet add DIR local/bittracker`, where DIR is this folder.
+Copying unset bits is quiet, and so is computing with them. You get a *warning* only when one affects a
+branch, an address or output. The warning names the instruction that used the bit, and its *source*,
+which is usually the stack frame or the allocated block that it came from. A *report* groups the warnings
+into one *finding* for each bug, and a *suppression* hides a bug that you already know about.
+
+## Using it from a program
+In your own project, run `stet add DIR local/bittracker`, where DIR is this folder. Then assemble your
+text, run it on a new machine, and add each warning to a report. Save this as src/main.stet, and run it
+with `stet run src/main.stet`. It prints the report, and then the two numbers that the machine printed.
 
 ```stet
 import local/bittracker { Machine, Report }
@@ -33,14 +41,146 @@ warnings: 1, suppressed: 0, findings: 1
 1
 ```
 
-demo/ has a longer sample, and runs your own files too. A file of suppressions may follow the program.
+## Using the demo
+The demo checks an assembly file, so you don't have to write any Stet. Build it in this folder, and try it
+on demo/point.asm, which has two bugs. That's also what it runs if you give it no file. The program's
+output goes to standard output, and then the report goes to standard error.
 
-    stet build demo/main.stet -o tmp/demo && tmp/demo demo/point.asm
+```console
+$ stet build demo/main.stet -o tmp/demo --quiet
+$ tmp/demo demo/point.asm
+42
+1
+6
+1x, first at step 16: a branch depends on unset bits at line 12 (`beq r3, 0, .sum`) in main
+  from the 16-byte block at 0x101000, made at line 21 (`alloc r1, 16`) in make_point, called from line 3
+1x, first at step 36: output depends on unset bits at line 16 (`print r1`) in main
+  from the 8-byte stack frame at 0x100fe0, made at line 30 (`enter 8`) in sum, called from line 15
+warnings: 2, suppressed: 0, findings: 2
+```
 
-A program that has an `in` gets the demo's standard input, and its output is written as it goes. If a bug
-keeps the program running, press Ctrl-C to get the report so far.
+A file of [suppressions](#suppressions) may follow the program. This one hides the branches in `main`
+that depend on memory from `make_point`.
 
-## Calls
+```console
+$ echo 'branch main make_point' > tmp/known
+$ tmp/demo demo/point.asm tmp/known
+42
+1
+6
+1x, first at step 36: output depends on unset bits at line 16 (`print r1`) in main
+  from the 8-byte stack frame at 0x100fe0, made at line 30 (`enter 8`) in sum, called from line 15
+warnings: 2, suppressed: 1, findings: 1
+```
+
+The demo exits with 1 if there's a finding or the program crashes, and with 0 after a clean run. A program
+that has an `in` gets the demo's standard input, and output is written as the run goes on. If a bug keeps
+the program running, press Ctrl-C to get the report so far.
+
+## Limits
+- **A freed block, a frame that has returned or a neighboring block is quiet to read if its bits are
+  set.** Memory keeps its shadow until it's allocated again, so a use after free or a read past the end
+  isn't reported as such.
+- **What's loaded through an unset address has only the shadow of the memory that was read.** The address
+  gets a warning, but if you suppress that, garbage can choose your output with no finding.
+- **Garbage that cancels out can give a false warning, and so can `mul`, `div` and `rem`.** Examples are
+  `(x + y) - y`, a swap by three `xor`s, and the low four bits of `(x & 0xf0) rem 1000`. Such garbage can
+  also take the blame from a real bug, since a warning names one source for each bit. The warning's
+  `suspects` still has the real source.
+- **A report is for one program.** If you add the warnings of two, their bugs are merged by line number.
+- **A label is an instruction's number, and reserves no memory.** So labels that are used as globals
+  overlap. Give each global its own address below 4096.
+- **Three kinds of run are slow.** A million rounds of packing a flag from a new block into one word took
+  18 s. A million warnings under 1,000 suppressions took 14 s. Allocating and freeing 60 MB 100,000 times
+  took 27 s.
+
+## What's proved
+The compiler proves that no unset bit affects a branch, an address or output without a warning, and that
+a report counts every source that a warning names, unless you suppress it. That a warning names the right
+source is only tested. The exact statements follow, in the terms of the [reference](#reference). A source's
+*maker* is the `enter` or `alloc` that made it, or else its register or unreserved memory.
+
+These are proved of a whole run, in proved.stet, machine.stet and meaning.stet.
+- If a new machine's run, with no `max_bytes`, gives no warning, not even a suppressed one, then with any
+  other word for `garbage` it takes as many steps, writes the same output, and halts, pauses or faults
+  just the same.
+- `r0` to `r15` and all of memory start out unset. Each instruction then does what the table of
+  instructions says. meaning.stet spells that out, with the shadows.
+- `warn` is called, in order, for each branch whose comparison is unset, and for each jump target,
+  address, size or output that has an unset bit. Two things don't count, since they can't matter: the
+  start of a range that's known to be empty, and the top bit of `r1` in an address such as `[r1+r1]`.
+- `warn` is called for nothing else, so never for what's merely copied or computed with.
+- A `cmov` never warns or faults, and changes only `d`. If the set bits of `c` decide it, `d` gets the
+  chosen value with just that value's shadow. In any case, a bit that it leaves set is the same whatever
+  garbage its operands held.
+- A load or a store warns only if other garbage in its operands' unset bits could really move it.
+- A warning, a fault, a frame and a block are each recorded with the instruction that's running, its 8
+  innermost calls, and whether there are more. That this record reaches you unchanged, and that a
+  warning has the right `step`, is only tested.
+
+These are proved of a report, in report.stet and suppression.stet.
+- Each source that a warning names is counted in the finding for its use, instruction, maker and
+  innermost calls, unless a suppression matches that very source.
+- If a suppression matches one of a warning's suspects, the same goes for every suspect.
+- A warning adds one to each of those findings, however many of its sources belong there, and changes
+  no other finding.
+- Findings keep their order and their first warning.
+- A warning counts as suppressed exactly if none of those sources and suspects is left unsuppressed.
+
+These are proved of memory, in memory.stet and shadow.stet.
+- A load, a store, a copy or a fill moves each bit with its shadow, even if ranges overlap or cross
+  pages, and changes no other byte. So no write shows in another page through a shared one.
+- A new frame or block is wholly unset, padding included, and no other byte changes.
+- Exactly the mixed pages have a shadow page of their own, and `mixed_page_count` counts them.
+
+These are proved of one operation, in proved.stet, tracking.stet and program.stet.
+- A bit that's called set in the result of any operation is the same whatever garbage the operands'
+  unset bits held.
+- A bit that's masked by a known zero in `and`, or a known one in `or`, is set.
+- Set operands give a set result.
+- A comparison is called unset only if garbage could make it true and could make it false, supposing
+  that each operand has garbage of its own.
+- Other garbage in some of an operand's unset bits changes only the bits that they're said to reach
+  (reach.stet). This leaves out `mul`, `div`, `rem`, `cmov` and a shift by an unset amount.
+- Tracking where bits came from changes neither a result nor its shadow.
+- When the assembler simplifies an instruction that has the same register twice, such as
+  `xor r1, r1, r1`, the answer stays the same.
+
+The proofs stop short in these places.
+- Which sources and suspects a warning has is only tested. So it isn't proved of a whole run that a
+  suppression hides no other bug.
+- Reading the text of a program or of suppressions is only tested. So are the arithmetic itself
+  (`compute` in word.stet), and the allocator's choice of where a block goes and whether it fits.
+- It isn't proved that the package never panics. Some of its indexes and sums are checked at run time,
+  and so is the rule that each unset bit of a result gets a source.
+- `run` is proved for the `warn` functions that this project passes it, such as one that collects
+  warnings and one that fails, and not for every possible one.
+
+## What's only tested
+- A warning names the right frames, blocks and registers. Random programs that move bytes run beside a
+  model that labels each byte, memory is compared with a plain list of bytes, and sources in arithmetic
+  and `cmov` are checked by flipping them. The same model checks each source's calls, and the bytes of a
+  `write`. The [limits](#limits) and NOTES.md give the cases where the name can be wrong.
+- A suppression hides no source that it doesn't match. Random programs mix four blocks, and are
+  reported under each choice of suppressions, beside a plain machine that tries other garbage in each.
+- In small cases, each operation says that no more bits are reached than must be. `mul`, `div`, `rem` and
+  a shift by an unset amount leave none out.
+- Pausing never changes a report. Reports of random programs are compared with those of paused runs, and
+  with a slow, plain one. That also checks which warning and source a new finding keeps, the order of new
+  findings, and which suppressions are unused. Reading suppressions and printing a report have examples.
+- A page's sources take space only where they change, and suspects take space only for each maker.
+- The rules for masks, sums, shifts and `cmov` call no more bits unset than they must. All garbage is
+  tried in small cases.
+- The assembler reads a program rightly, and the arithmetic is right. Random programs run beside a plain
+  machine that reads the text itself.
+- A program that imports the package can be released. Its release proves some of these claims again, so
+  none of them needs a saved proof. slow/release.sh releases two, with an empty cache.
+- Blocks never overlap, and `max_bytes` pauses a run when it should.
+- Tests also cover all that the demo does, how much memory loading takes, what a Fault says, the wording
+  of messages, and the calls that only read a machine, such as `byte_at`.
+
+## Reference
+### Calls
 | Call | What it does |
 |-|-|
 | `assemble(source)` | Returns a Program, or fails with a SyntaxError. A Program's `reads_input()` says whether it has an `in`. |
@@ -65,8 +205,10 @@ output depends on unset bits at line 4 (`write r2, 16`) in main
     in bytes 0-7, 12 (9 in all)
 ```
 
-A suppression is a use (`branch`, `address` or `output`), a routine where the bit was used, and a routine
-where it was made. Each may be `*`. NOTES.md has the exact rules for findings and suppressions.
+### Suppressions
+Each line is one suppression, of three words. They are a use (`branch`, `address` or `output`), a routine
+where the bit was used, and a routine where it was made. Each may be `*`. NOTES.md has the exact rules for
+findings and suppressions.
 ```text
 output send new_packet   ; Its padding is never read.
 * * legacy_alloc
@@ -77,14 +219,15 @@ tell whether it matters, it's reported and not suppressed.** That happens when s
 garbage, which may then cancel out, as in `(x + y) - y`. It also happens in a `mul`, `div` or `rem` of
 words with more than 8 unset bits in all.
 
-## The machine
-It has 64-bit registers `r0` to `r15`, and a stack pointer `sp` that a program can only read. Memory
+### The machine
+The machine has 64-bit registers `r0` to `r15`, and a stack pointer `sp` that a program can only read. Memory
 is little-endian, and needs no alignment. Its first 4096 bytes are for globals, then comes the stack,
 and then the heap.
 
 A line is `label: instruction ; comment`, and each part is optional. A label that starts with a dot
-is local to the last one that doesn't. Below, `d` is a register, and any other operand is a register,
-a label or a number such as `-7` or `0xff`. An address is `[x]`, `[x+y]` or `[x-8]`.
+is local to the last one that doesn't, which names a routine. A label may be of any length. Below, `d`
+is a register, and any other operand is a register, a label or a number such as `-7` or `0xff`. An
+address is `[x]`, `[x+y]` or `[x-8]`.
 
 | Instruction | What it does |
 |-|-|
@@ -112,93 +255,15 @@ The shadow rules are exact for one instruction on unrelated operands, except tha
 that two operands hold the same garbage, so `xor r1, r1, r1` is set, but the `xor` of a register and its
 copy isn't, and `shr r1, r1, r1` may lead to a false warning.
 
-## What's proved
-Of a whole run (proved.stet, machine.stet and meaning.stet):
-- If a new machine's run, with no `max_bytes`, gives no warning, not even a suppressed one, then with any
-  other word for `garbage` it takes as many steps, writes the same output, and halts, pauses or faults
-  just the same.
-- `r0` to `r15` and all of memory start out unset. Each instruction then does what the table above
-  says. meaning.stet spells that out, with the shadows.
-- `warn` is called, in order, for each branch whose comparison is unset, and for each jump target,
-  address, size or output that has an unset bit. Two things don't count, since they can't matter: the
-  start of a range that's known to be empty, and the top bit of `r1` in an address such as `[r1+r1]`.
-- `warn` is called for nothing else, so never for what's merely copied or computed with.
-- A `cmov` never warns or faults, and changes only `d`. If the set bits of `c` decide it, `d` gets the
-  chosen value with just that value's shadow. In any case, a bit that it leaves set is the same whatever
-  garbage its operands held.
-- A load or a store warns only if other garbage in its operands' unset bits could really move it.
-- A warning, a fault, a frame and a block are each recorded with the instruction that's running, its 8
-  innermost calls, and whether there are more. That this record reaches you unchanged, and that a
-  warning has the right `step`, is only tested.
+### Speed and space
+bench/main.stet times the machine. On one core of a small server, an instruction takes 2 to 3 ns in
+arithmetic on set values, 6 to 13 ns in code that's full of calls or stores, and 20 to 30 ns in a loop
+over unset values.
 
-Of a report (report.stet and suppression.stet):
-- Each source that a warning names is counted in the finding for its use, instruction, maker and
-  innermost calls, unless a suppression matches that very source.
-- If a suppression matches one of a warning's suspects, the same goes for every suspect.
-- A warning adds one to each of those findings, however many of its sources belong there, and changes
-  no other finding.
-- Findings keep their order and their first warning.
-- A warning counts as suppressed exactly if none of those sources and suspects is left unsuppressed.
-
-Of memory (memory.stet and shadow.stet):
-- A load, a store, a copy or a fill moves each bit with its shadow, even if ranges overlap or cross
-  pages, and changes no other byte. So no write shows in another page through a shared one.
-- A new frame or block is wholly unset, padding included, and no other byte changes.
-- Exactly the mixed pages have a shadow page of their own, and `mixed_page_count` counts them.
-
-Of one operation (proved.stet, tracking.stet and program.stet):
-- A bit that's called set in the result of any operation is the same whatever garbage the operands'
-  unset bits held.
-- A bit that's masked by a known zero in `and`, or a known one in `or`, is set.
-- Set operands give a set result.
-- A comparison is called unset only if garbage could make it true and could make it false, supposing
-  that each operand has garbage of its own.
-- Other garbage in some of an operand's unset bits changes only the bits that they're said to reach
-  (reach.stet). This leaves out `mul`, `div`, `rem`, `cmov` and a shift by an unset amount.
-- Tracking where bits came from changes neither a result nor its shadow.
-- When the assembler simplifies an instruction that has the same register twice, such as
-  `xor r1, r1, r1`, the answer stays the same.
-
-Where these stop:
-- Which sources and suspects a warning has is only tested. So it isn't proved of a whole run that a
-  suppression hides no other bug.
-- Reading the text of a program or of suppressions is only tested. So are the arithmetic itself
-  (`compute` in word.stet), and the allocator's choice of where a block goes and whether it fits.
-- It isn't proved that the package never panics. Some of its indexes and sums are checked at run time,
-  and so is the rule that each unset bit of a result gets an origin.
-- `run` is proved for the `warn` functions that this project passes it, such as one that collects
-  warnings and one that fails, and not for every possible one.
-
-## What's only tested
-- That a warning names the right frames, blocks and registers. Random programs that move bytes run
-  beside a model that labels each byte, memory is compared with a plain list of bytes, and origins in
-  arithmetic and `cmov` are checked by flipping them. NOTES.md gives the cases where the name can
-  be wrong. The same model checks each one's chain, and the bytes of a `write`.
-- That a suppression hides no source that it doesn't match. Random programs mix four blocks, and are
-  reported under each choice of suppressions, beside a plain machine that tries other garbage in each.
-- That each operation says no more bits are reached than must be, in small cases, and that `mul`, `div`,
-  `rem` and a shift by an unset amount leave none out.
-- That pausing never changes a report, which warning and source a new finding keeps, the order of new
-  findings, and which suppressions are unused. Reports of random programs are compared with a slow,
-  plain one, and with those of paused runs. Reading suppressions and printing a report have examples.
-- That a page's origins take space only where they change, and suspects only for each maker.
-- That the rules for masks, sums, shifts and `cmov` call no more bits unset than they must, by trying
-  all garbage in small cases.
-- That the assembler reads a program rightly, and that the arithmetic is right. Random programs run
-  beside a plain machine that reads the text itself.
-- That a program which imports the package can be released. Its release proves some of these claims
-  again, so none of them needs a saved proof. slow/release.sh releases two, with an empty cache.
-- That `max_bytes` pauses a run when it should, how much memory loading takes, and all that the demo does.
-- That blocks never overlap, what a Fault says, the wording of messages, and the calls that only read
-  a machine, such as `byte_at`.
-
-## Speed and space
-bench/main.stet times it. On one core of a small server, an instruction takes 2 to 3 ns in arithmetic
-on set values, 6 to 13 ns in code that's full of calls or stores, and 20 to 30 ns in a loop over unset
-values. With two million live blocks, an `alloc` and a `free` take under 1 µs together. Filling all
-4 GiB of the largest machine and then copying it takes about 7 s. A `mul`, `div` or `rem` that mixes
-unset bits from two origins takes 2 to 10 µs. Giving a warning and adding it to a report takes about
-0.4 µs.
+With two million live blocks, an `alloc` and a `free` take under 1 µs together. Filling all 4 GiB of the
+largest machine and then copying it takes about 7 s. A `mul`, `div` or `rem` that mixes unset bits from
+two sources takes 2 to 10 µs. Giving a warning and adding it to a report takes about 0.4 µs. The
+[limits](#limits) give three kinds of run that are far slower.
 
 Where garbage from different makers meets in a bit, an instruction takes 0.1 to 0.3 µs more, and another
 10 ns for each maker that has reached the word. A maker here is an `enter` or `alloc` under one chain of
@@ -210,6 +275,6 @@ A program takes about 150 bytes for each instruction, and one copy of a long lab
 
 A page costs about 90 bytes until it's written, so setting a gibibyte takes 1.07 GiB. A mixed page
 takes another 4 KiB, which is reused but never given back. Until a page is wholly set, it also takes 64
-bytes for each place where its origin changes, up to 32 KiB, and more for a word with several origins.
+bytes for each place where its source changes, up to 32 KiB, and more for a word with several sources.
 A report takes about 1 KiB for each finding, and nothing for a warning that repeats one. There's no table
 of past chains.
