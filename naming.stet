@@ -86,7 +86,7 @@ fn Blend.add_by_trial(edit self, operation: Operation, a: Value, b: Value, order
   @add_both(a, b, _ => word.all_bits)
 }
 
-fn Blend.give(edit self, origin: Origin, offered: u64) {
+inline fn Blend.give(edit self, origin: Origin, offered: u64) {
   bits = offered & @unclaimed
   if bits == 0 { return }
   @unclaimed ^= bits
